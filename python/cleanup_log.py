@@ -1,0 +1,129 @@
+"""Stores and reads the volunteers' shorthand for litter pickups.
+
+A log is UTF-8 text with one walk on each line:
+
+    DATE START up|down DISTANCE L|R BAGS [via LANDMARK...] [# note]
+    2027-01-03 mill up 1.2km L 4 via otter-pool  # two tyres as well
+
+L and R are the walker's own left and right. Run this file to store a walk:
+
+    python3 cleanup_log.py LOG 2027-01-03 mill up 1.2km L 4 via otter-pool
+"""
+
+import datetime
+import re
+import sys
+from dataclasses import dataclass
+
+_LINE_END = re.compile(r"\r\n|\r|\n")
+_WORD = re.compile(r"[^ \t\f]+")
+_DATE = re.compile(r"[0-9]{4}-[0-9]{2}-[0-9]{2}")
+_METRES = re.compile(r"([0-9]{1,9})m", re.ASCII | re.IGNORECASE)
+_KILOMETRES = re.compile(r"([0-9]{1,6})(?:\.([0-9]{1,3}))?km", re.ASCII | re.IGNORECASE)
+_BAGS = re.compile(r"[0-9]{1,9}")
+_HEADINGS = {"u": "up", "up": "up", "d": "down", "down": "down"}
+_HANDS = {"l": "left", "left": "left", "r": "right", "right": "right"}
+
+
+@dataclass(frozen=True)
+class Entry:
+    date: datetime.date
+    start: str
+    heading: str  # "up" or "down"
+    metres: int
+    hand: str  # "left" or "right", as the walker faced
+    bags: int
+    via: tuple[str, ...] = ()
+
+
+def _parse_metres(word):
+    if match := _METRES.fullmatch(word):
+        return int(match[1])
+    if match := _KILOMETRES.fullmatch(word):
+        return int(match[1]) * 1000 + int((match[2] or "").ljust(3, "0"))
+    raise ValueError(f"{word!r} isn't a distance such as 300m or 1.2km")
+
+
+def parse_entry(line):
+    """Returns the Entry on a line that has no note, or raises ValueError."""
+    words = _WORD.findall(line)
+    if len(words) < 6:
+        raise ValueError("expected DATE START up|down DISTANCE L|R BAGS")
+    date, start, heading, distance, hand, bags, *rest = words
+    if not _DATE.fullmatch(date):
+        raise ValueError(f"{date!r} isn't a date such as 2027-01-03")
+    if heading.lower() not in _HEADINGS:
+        raise ValueError(f"{heading!r} isn't up or down")
+    metres = _parse_metres(distance)
+    if metres == 0:
+        raise ValueError("a walk is at least a metre long")
+    if hand.lower() not in _HANDS:
+        raise ValueError(f"{hand!r} isn't L or R")
+    if not _BAGS.fullmatch(bags):
+        raise ValueError(f"{bags!r} isn't a number of bags")
+    if rest and (rest[0].lower() != "via" or len(rest) == 1):
+        raise ValueError("only 'via' and landmarks may follow the bags")
+    return Entry(
+        datetime.date.fromisoformat(date),
+        start,
+        _HEADINGS[heading.lower()],
+        metres,
+        _HANDS[hand.lower()],
+        int(bags),
+        tuple(rest[1:]),
+    )
+
+
+def parse(text):
+    """Yields (line number, Entry or ValueError) for each line with more than a note on it."""
+    for number, line in enumerate(_LINE_END.split(text.removeprefix("\ufeff")), start=1):
+        shorthand = line.partition("#")[0]
+        if _WORD.search(shorthand):
+            try:
+                yield number, parse_entry(shorthand)
+            except ValueError as error:
+                yield number, error
+
+
+def read(path):
+    """Returns what `parse` finds in the log at `path`, as a list."""
+    with open(path, encoding="utf-8", newline="") as log:
+        return list(parse(log.read()))
+
+
+def format_entry(entry):
+    """Returns the line for an Entry. Raises ValueError if it wouldn't read back the same."""
+    line = (
+        f"{entry.date.isoformat()} {entry.start} {entry.heading} {entry.metres}m"
+        f" {entry.hand[:1].upper()} {entry.bags}"
+    )
+    if entry.via:
+        line += " via " + " ".join(entry.via)
+    if list(parse(line)) != [(1, entry)]:
+        raise ValueError(f"{line!r} wouldn't read back as the same walk")
+    return line
+
+
+def append(path, entry):
+    """Adds an Entry to the end of the log at `path`, which is created if it's missing."""
+    line = format_entry(entry).encode() + b"\n"
+    with open(path, "ab+") as log:
+        # An editor may have left the last line unfinished.
+        if log.tell() > 0:
+            log.seek(-1, 2)
+            if log.read(1) != b"\n":
+                line = b"\n" + line
+        log.write(line)
+
+
+def main(arguments):
+    if not arguments:
+        sys.exit(__doc__)
+    try:
+        append(arguments[0], parse_entry(" ".join(arguments[1:])))
+    except (ValueError, OSError) as error:
+        sys.exit(f"cleanup_log: {error}")
+
+
+if __name__ == "__main__":
+    main(sys.argv[1:])

@@ -1,0 +1,63 @@
+#!/usr/bin/env python3
+"""Tests the Python module by itself. It runs in an empty folder."""
+
+import sys
+import unittest
+from concurrent.futures import ThreadPoolExecutor
+from dataclasses import replace
+from datetime import date
+from pathlib import Path
+
+sys.path.insert(0, str(Path(__file__).resolve().parent.parent / "python"))
+
+import cleanup_log
+from cleanup_log import Entry
+
+WALK = Entry(date(2027, 1, 3), "mill", "up", 1200, "left", 4, ("weir", "pool"))
+
+
+class Reading(unittest.TestCase):
+    def test_notes_and_blank_lines_are_skipped_but_numbered(self):
+        text = "\ufeff# January\r\n\r2027-01-03 mill U 1.2KM l 4 VIA weir pool # tyres\n"
+        self.assertEqual(list(cleanup_log.parse(text)), [(3, WALK)])
+
+    def test_a_bad_line_does_not_hide_the_next(self):
+        for bad in [
+            "2027-01-03 mill up 300m L",
+            "2027-02-30 mill up 300m L 1",
+            "2027-01-03 mill north 300m L 1",
+            "2027-01-03 mill up 300 L 1",
+            "2027-01-03 mill up 0m L 1",
+            "2027-01-03 mill up 300m X 1",
+            "2027-01-03 mill up 300m L -1",
+            "2027-01-03 mill up 300m L 1 via",
+        ]:
+            (_, error), after = cleanup_log.parse(f"{bad}\n{cleanup_log.format_entry(WALK)}")
+            self.assertIsInstance(error, ValueError, bad)
+            self.assertEqual(after, (2, WALK))
+
+
+class Storing(unittest.TestCase):
+    def test_a_walk_gets_its_own_line_after_an_unfinished_one(self):
+        Path("unfinished.log").write_text("# January")
+        cleanup_log.append("unfinished.log", WALK)
+        self.assertEqual(cleanup_log.read("unfinished.log"), [(2, WALK)])
+
+    def test_a_walk_that_would_be_misread_is_not_stored(self):
+        for via in ["old weir", "weir#2", "weir\n", ""]:
+            with self.assertRaises(ValueError):
+                cleanup_log.append("refused.log", replace(WALK, via=(via,)))
+        self.assertFalse(Path("refused.log").exists())
+
+    def test_walks_stored_at_the_same_time_are_all_kept(self):
+        walks = [replace(WALK, bags=bags) for bags in range(200)]
+        with ThreadPoolExecutor(8) as pool:
+            list(pool.map(lambda walk: cleanup_log.append("busy.log", walk), walks))
+        self.assertCountEqual([entry for _, entry in cleanup_log.read("busy.log")], walks)
+
+    def test_the_command_stores_a_walk(self):
+        cleanup_log.main("command.log 2027-01-03 mill u 1.2km left 4 via weir pool".split())
+        self.assertEqual(Path("command.log").read_text(), "2027-01-03 mill up 1200m L 4 via weir pool\n")
+
+
+unittest.main()
