@@ -22,6 +22,11 @@ pub data Entry {
   via: List<Text> = [],  // Landmarks that the walker passed, or was heading for.
 }
 
+pub fn Entry.shorthand(self) -> Text {
+  via = if @via.is_empty() { "" } else { " via {@via.join(" ")}" }
+  "{@date} {@start} {@heading.name} {@metres}m {@hand.name} {@bags}{via}"
+}
+
 pub table Mistake | message: Str {
   too_short       | "expected DATE START up|down DISTANCE L|R BAGS"
   bad_date        | "expected a date such as 2027-01-03"
@@ -34,6 +39,10 @@ pub table Mistake | message: Str {
 
 pub type Reading = entry(Entry) | unreadable(Mistake)
 pub data Line { number: Int, reading: Reading }
+
+pub fn Line.entry(self) -> Entry? {
+  if @reading is :entry(entry) { entry } else { none }
+}
 
 fn parse_number(digits: Str, max_digits: Int) -> Int? {
   if digits.size > max_digits { return none }

@@ -1,0 +1,1 @@
+# files: python/cleanup_log.py

@@ -1,0 +1,22 @@
+"""The Python side of old_reader.stet."""
+
+import cleanup_log
+from stet import Entry, Hand, Heading, OldLine
+
+
+def convert(found):
+    if isinstance(found, ValueError):
+        return None
+    return Entry(
+        date=found.date,
+        start=found.start,
+        heading=Heading(found.heading),
+        metres=found.metres,
+        hand=Hand(found.hand),
+        bags=found.bags,
+        via=list(found.via),
+    )
+
+
+def read(log):
+    return [OldLine(number, convert(found)) for number, found in cleanup_log.parse(log)]
