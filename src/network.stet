@@ -1,0 +1,94 @@
+// A branching river: landmarks, joined by stretches. Water leaves a landmark by at most one
+// stretch, so there's one way down from anywhere, and a choice going up wherever several stretches
+// arrive.
+import unicode
+import ./shorthand { Distance }
+
+pub type LandmarkId = index of Network.landmarks
+pub type StretchId = index of Network.stretches
+
+pub data Landmark { name: Text, outflow: StretchId? = none, inflows: List<StretchId> = [] }
+pub data Stretch { river: Text, top: LandmarkId, bottom: LandmarkId, metres: Distance }
+
+pub type Network {
+  pub readonly landmarks: List<Landmark> = [],
+  pub readonly stretches: List<Stretch> = [],
+  by_name: Map<Text, LandmarkId> = Map(),
+}
+  // A landmark comes after all those below it, so no river runs in a circle.
+  claim every stretch in @stretches {
+    stretch.bottom < stretch.top and Int(stretch.top) < @landmarks.size
+  }
+
+  // The stretches and the landmarks agree on what joins what.
+  claim every id: StretchId, stretch in @stretches {
+    @landmarks[stretch.top].outflow == id and @landmarks[stretch.bottom].inflows.has(id)
+  }
+  claim every id: LandmarkId, landmark in @landmarks {
+    if landmark.outflow is some(outflow) {
+      Int(outflow) < @stretches.size and @stretches[outflow].top == id
+    }
+  }
+  claim every id: LandmarkId, landmark in @landmarks {
+    every inflow in landmark.inflows {
+      Int(inflow) < @stretches.size and @stretches[inflow].bottom == id
+    }
+  }
+
+pub fn Network.new() -> Network { Network {} }
+
+// Adds the lowest landmark of a river system.
+pub fn Network.add_mouth(edit self, name: Str) -> LandmarkId {
+  @landmarks.push(Landmark { name })
+  id = LandmarkId.at(@landmarks, @landmarks.size - 1)
+  @by_name[unicode.name_key(name)] = id
+  id
+}
+
+// Adds a landmark, and the stretch that runs from it down to `bottom`.
+pub fn Network.add_above(
+  edit self,
+  bottom: LandmarkId,
+  name: Str,
+  river: Str,
+  metres: Distance,
+) -> LandmarkId {
+  require Int(bottom) < @landmarks.size
+
+  top = @add_mouth(name)
+  @stretches.push(Stretch { river, top, bottom, metres })
+  id = StretchId.at(@stretches, @stretches.size - 1)
+  @landmarks[top].outflow = id
+  @landmarks[bottom].inflows.push(id)
+  top
+}
+
+pub fn Network.find(self, name: Str) -> LandmarkId? { @by_name.get(unicode.name_key(name)) }
+
+// Whether the water at `from` is at `to`, or will pass it.
+pub spec fn flows_to(network: Network, from: LandmarkId, to: LandmarkId) -> Bool {
+  decreases Int(from)
+  claim if result { to <= from }
+
+  if from == to { return true }
+  outflow = network.landmarks.get(Int(from))?.outflow else return false
+  flows_to(network, network.stretches[outflow].bottom, to)
+}
+
+pub fn Network.is_at_or_above(self, upper: LandmarkId, lower: LandmarkId) -> Bool {
+  claim result == flows_to(self, upper, lower)
+
+  var at = upper
+  while at > lower {
+    invariant flows_to(self, at, lower) == flows_to(self, upper, lower)
+
+    outflow = @landmarks[at].outflow else return false
+    at = @stretches[outflow].bottom
+  }
+
+  at == lower
+}
+
+pub fn Stretch.is_same_river(self, other: Stretch) -> Bool {
+  unicode.name_key(@river) == unicode.name_key(other.river)
+}

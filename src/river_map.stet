@@ -1,0 +1,84 @@
+// Reads a river network from CSV. Each row is a stretch, which flows from one landmark to the next:
+//
+//     river,from,to,metres
+//     Alder,mill,quay,1200
+import csv
+import unicode { name_key }
+import ./network { LandmarkId, Network }
+import ./shorthand { Distance }
+
+// The log has no way to write a name with a space or a # in it.
+type LandmarkName = Text
+  where it.words().count() == 1 and not it.has('#'), "must be one word, with no #"
+
+type RiverName = Text where not it.is_blank(), "can't be blank"
+
+data Row { river: RiverName, from: LandmarkName, to: LandmarkName, metres: Distance }
+Row is csv.Csv
+
+pub type MapError =
+  | malformed(Text)
+  | empty
+  | splits(landmark: Text)
+  | circles(landmark: Text)
+  | two_main_branches(river: Text, landmark: Text)
+
+pub fn MapError.message(self) -> Text {
+  match self {
+    :malformed(reason) => reason
+    :empty => "there are no stretches"
+    :splits(landmark) => "more than one stretch flows from {landmark}"
+    :circles(landmark) => "the river below {landmark} runs in a circle"
+    :two_main_branches(river, landmark) => "two branches at {landmark} are both called {river}"
+  }
+}
+
+// Refuses a fork where nothing says which branch the river below carries on from.
+fn check_main_branches(network: Network) {
+  for stretch in network.stretches {
+    top = network.landmarks[stretch.top]
+    if top.inflows.count(id => network.stretches[id].is_same_river(stretch)) > 1 {
+      fail MapError.two_main_branches(stretch.river, top.name)
+    }
+  }
+}
+
+// Builds the network upward from its mouths, so the rows can come in any order.
+fn build(rows: [Row]) -> Network {
+  if rows.is_empty() { fail MapError.empty }
+  var tops = Set<Text>()
+  for row in rows {
+    if not tops.add(name_key(row.from)) { fail MapError.splits(row.from) }
+  }
+
+  var network = Network.new(), waiting = Deque<LandmarkId>()
+  for row in rows {
+    if not tops.has(name_key(row.to)) and network.find(row.to) is none {
+      waiting.push_back(network.add_mouth(row.to))
+    }
+  }
+
+  arriving = rows.group_by(row => name_key(row.to))
+  while waiting.pop_front() is some(bottom) {
+    inflows = arriving.get(name_key(network.landmarks[bottom].name)) else continue
+    for row in inflows {
+      waiting.push_back(network.add_above(bottom, row.from, row.river, row.metres))
+    }
+  }
+
+  // Only a circle can keep a stretch from reaching a mouth.
+  if rows.first_where(row => network.find(row.from) is none) is some(row) {
+    fail MapError.circles(row.from)
+  }
+
+  check_main_branches(network)
+  network
+}
+
+pub fn read(text: Str) -> Network {
+  rows = csv.decode<Row>(text, ',', csv.RecordOptions { trim_cells: true }) catch e {
+    fail MapError.malformed("{e}")
+  }
+
+  build(rows)
+}
