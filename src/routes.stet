@@ -1,0 +1,116 @@
+// Follows a walk along the river from a landmark, upstream or down.
+import ./network { LandmarkId, Network, StretchId, flows_to }
+import ./shorthand { Distance }
+import ./spans { Span }
+
+// The span is measured from the stretch's bottom, whichever way it was walked.
+pub data Piece { stretch: StretchId, span: Span }
+
+// Why a walk couldn't be followed past a landmark.
+pub type Obstacle = end_of_map | no_evidence | conflicting_evidence
+pub data Stop { at: LandmarkId, obstacle: Obstacle }
+
+// The pieces are listed from the lowest to the highest, whichever way they were walked.
+pub data Route { pieces: List<Piece>, stop: Stop? = none }
+
+pub spec fn length_of(pieces: [Piece]) -> Int {
+  pieces.sum(piece => piece.span.to - piece.span.from)
+}
+
+pub spec fn is_on_map(network: Network, piece: Piece) -> Bool {
+  Int(piece.stretch) < network.stretches.size
+    and piece.span.to <= network.stretches[piece.stretch].metres
+}
+
+spec fn leads_to_any(network: Network, branch: StretchId, via: [LandmarkId]) -> Bool {
+  any landmark in via { flows_to(network, landmark, network.stretches[branch].top) }
+}
+
+// If another stretch arrives at the same landmark, `via` names something up this one, and nothing
+// up the other.
+pub spec fn has_evidence(network: Network, taken: StretchId, via: [LandmarkId]) -> Bool {
+  every other: StretchId, stretch in network.stretches {
+    if other != taken and stretch.bottom == network.stretches[taken].bottom {
+      leads_to_any(network, taken, via) and not leads_to_any(network, other, via)
+    }
+  }
+}
+
+// A branch's name, its size and whether the distance would fit are not evidence.
+fn choose_branch(network: Network, at: LandmarkId, via: [LandmarkId]) -> StretchId {
+  require Int(at) < network.landmarks.size
+  claim if succeeds {
+    network.landmarks[at].inflows.has(result) and has_evidence(network, result, via)
+  }
+
+  branches = network.landmarks[at].inflows
+  if branches.is_empty() { fail Obstacle.end_of_map }
+  if branches is [only] { return only }
+  shown = branches.filter(
+    branch => via.any(landmark => network.is_at_or_above(landmark, network.stretches[branch].top))
+  )
+  match shown {
+    [] => fail Obstacle.no_evidence
+    [branch] => branch
+    else => fail Obstacle.conflicting_evidence
+  }
+}
+
+pub fn upstream(network: Network, start: LandmarkId, metres: Distance, via: [LandmarkId]) -> Route {
+  require Int(start) < network.landmarks.size
+  claim every piece in result.pieces {
+    is_on_map(network, piece) and has_evidence(network, piece.stretch, via)
+  }
+
+  claim length_of(result.pieces) <= metres
+    and (result.stop is none) == (length_of(result.pieces) == metres)
+
+  var pieces = List<Piece>(), at = start, remaining: Int = metres
+  while remaining > 0 {
+    invariant Int(at) < network.landmarks.size and remaining >= 0
+    invariant length_of(pieces) + remaining == metres
+    invariant every piece in pieces {
+      is_on_map(network, piece) and has_evidence(network, piece.stretch, via)
+    }
+
+    id = choose_branch(network, at, via) catch obstacle {
+      return Route { pieces, stop: Stop { at, obstacle } }
+    }
+
+    stretch = network.stretches[id]
+    walked = min(remaining, stretch.metres)
+    pieces.push(Piece { stretch: id, span: Span { from: 0, to: walked } })
+    remaining -= walked
+    at = stretch.top
+  }
+
+  Route { pieces }
+}
+
+pub fn downstream(network: Network, start: LandmarkId, metres: Distance) -> Route {
+  require Int(start) < network.landmarks.size
+  claim every piece in result.pieces { is_on_map(network, piece) }
+  claim length_of(result.pieces) <= metres
+    and (result.stop is none) == (length_of(result.pieces) == metres)
+
+  var pieces = List<Piece>(), at = start, remaining: Int = metres
+  while remaining > 0 {
+    invariant Int(at) < network.landmarks.size and remaining >= 0
+    invariant length_of(pieces) + remaining == metres
+    invariant every piece in pieces { is_on_map(network, piece) }
+
+    id = network.landmarks[at].outflow
+      else return Route { pieces: pieces.reversed(), stop: Stop { at, obstacle: :end_of_map } }
+    stretch = network.stretches[id]
+    walked = min(remaining, stretch.metres)
+    pieces.push(Piece {
+      stretch: id,
+      span: Span { from: stretch.metres - walked, to: stretch.metres },
+    })
+
+    remaining -= walked
+    at = stretch.bottom
+  }
+
+  Route { pieces: pieces.reversed() }
+}

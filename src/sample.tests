@@ -1,0 +1,24 @@
+// A small river for tests.
+//
+//     source --500-- weir --400-- fork --300-- mill --200-- quay    Alder
+//                                /
+//        spring --250-- pool --100                                  Otter
+//                      /
+//            pipe --50                                              Drain
+import ./network { LandmarkId, Network }
+import ./river_map
+
+pub const map = """
+  river,from,to,metres
+  Alder,source,weir,500
+  Alder,weir,fork,400
+  Alder,fork,mill,300
+  Alder,mill,quay,200
+  Otter,spring,pool,250
+  Otter,pool,fork,100
+  Drain,pipe,pool,50
+  """
+
+pub fn river() -> Network { river_map.read(map) }
+
+pub fn landmark(name: Str) -> LandmarkId { river().find(name) else panic("no {name}") }
