@@ -34,6 +34,7 @@ pub type Network {
       Int(inflow) < @stretches.size and @stretches[inflow].bottom == id
     }
   }
+  claim every _, id in @by_name { Int(id) < @landmarks.size }
 
 pub fn Network.new() -> Network { Network {} }
 

@@ -36,6 +36,24 @@ pub spec fn has_evidence(network: Network, taken: StretchId, via: [LandmarkId]) 
   }
 }
 
+// The bank that lies within `metres` below a landmark. Walks in both directions are tied to this.
+pub spec fn below(network: Network, from: LandmarkId, metres: Int) -> [Piece] {
+  decreases Int(from)
+
+  if metres <= 0 { return [] }
+  id = network.landmarks.get(Int(from))?.outflow else return []
+  stretch = network.stretches[id]
+  span = Span { from: max(stretch.metres - metres, 0), to: stretch.metres }
+  below(network, stretch.bottom, metres - stretch.metres) + [Piece { stretch: id, span }]
+}
+
+// The landmark at the top of these pieces, if the last one reaches it.
+pub spec fn landmark_reached(network: Network, pieces: [Piece]) -> LandmarkId? {
+  last = try pieces.last()
+  stretch = try network.stretches.get(Int(last.stretch))
+  if last.span.to == stretch.metres { stretch.top } else { none }
+}
+
 // A branch's name, its size and whether the distance would fit are not evidence.
 fn choose_branch(network: Network, at: LandmarkId, via: [LandmarkId]) -> StretchId {
   require Int(at) < network.landmarks.size
@@ -64,11 +82,19 @@ pub fn upstream(network: Network, start: LandmarkId, metres: Distance, via: [Lan
 
   claim length_of(result.pieces) <= metres
     and (result.stop is none) == (length_of(result.pieces) == metres)
+  claim if landmark_reached(network, result.pieces) is some(end) {
+    result.pieces == below(network, end, length_of(result.pieces))
+  }
 
   var pieces = List<Piece>(), at = start, remaining: Int = metres
   while remaining > 0 {
     invariant Int(at) < network.landmarks.size and remaining >= 0
-    invariant length_of(pieces) + remaining == metres
+    invariant length_of(pieces) + remaining == metres and remaining <= metres
+    invariant if landmark_reached(network, pieces) is some(end) { end == at }
+    invariant if remaining > 0 or landmark_reached(network, pieces) is not none {
+      pieces == below(network, at, metres - remaining)
+    }
+
     invariant every piece in pieces {
       is_on_map(network, piece) and has_evidence(network, piece.stretch, via)
     }
@@ -92,11 +118,13 @@ pub fn downstream(network: Network, start: LandmarkId, metres: Distance) -> Rout
   claim every piece in result.pieces { is_on_map(network, piece) }
   claim length_of(result.pieces) <= metres
     and (result.stop is none) == (length_of(result.pieces) == metres)
+  claim result.pieces == below(network, start, metres)
 
   var pieces = List<Piece>(), at = start, remaining: Int = metres
   while remaining > 0 {
     invariant Int(at) < network.landmarks.size and remaining >= 0
     invariant length_of(pieces) + remaining == metres
+    invariant below(network, at, remaining) + pieces.reversed() == below(network, start, metres)
     invariant every piece in pieces { is_on_map(network, piece) }
 
     id = network.landmarks[at].outflow

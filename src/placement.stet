@@ -1,0 +1,116 @@
+// Turns an entry's words into a bank and a route, or says what's wrong with them.
+import time
+import ./network { LandmarkId, Network }
+import ./routes { Piece, Stop, below, has_evidence, is_on_map, landmark_reached, length_of }
+import ./shorthand { Entry, Hand, Heading }
+
+// As on any river, the banks are named looking downstream.
+pub type Bank = left | right
+
+table bank_of(heading: Heading, hand: Hand) -> Bank {
+  :down | :left  => :left
+  :down | :right => :right
+  :up   | :left  => :right
+  :up   | :right => :left
+}
+
+// Why a walk isn't wholly placed. Only one that was `stopped` can be partly placed.
+pub type Snag = in_future | unknown_landmark(Text) | off_route(Text) | stopped(Stop)
+
+pub data Placement { bank: Bank, pieces: List<Piece>, snag: Snag? }
+
+fn find_landmark(network: Network, name: Str) -> LandmarkId {
+  network.find(name) else fail Snag.unknown_landmark(name)
+}
+
+// A landmark that isn't ahead of the walker means that something in the entry is wrong. It may be
+// the start or the heading, so none of the walk can be trusted.
+fn landmarks_ahead(network: Network, entry: Entry, start: LandmarkId) -> List<LandmarkId> {
+  claim if succeeds { result == mentioned(network, entry.via) }
+
+  var ahead = List<LandmarkId>()
+  for at, name in entry.via {
+    invariant ahead == mentioned(network, entry.via[..at])
+
+    landmark = find_landmark(network, name)
+    is_ahead = match entry.heading {
+      :up => network.is_at_or_above(landmark, start)
+      :down => network.is_at_or_above(start, landmark)
+    }
+
+    if not is_ahead { fail Snag.off_route(name) }
+    ahead.push(landmark)
+  }
+
+  ahead
+}
+
+spec fn mentioned(network: Network, names: [Text]) -> [LandmarkId] {
+  names.filter_map(name => network.find(name))
+}
+
+// Returns where the walk starts, and the landmarks that it mentions.
+fn look_up(network: Network, entry: Entry, today: time.Date) -> (LandmarkId, List<LandmarkId>) {
+  claim if succeeds {
+    network.find(entry.start) == result.0 and result.1 == mentioned(network, entry.via)
+  }
+
+  // A mistyped year would otherwise keep its bank from ever being overdue.
+  if entry.date > today { fail Snag.in_future }
+  start = find_landmark(network, entry.start)
+  (start, landmarks_ahead(network, entry, start))
+}
+
+pub fn place(network: Network, entry: Entry, today: time.Date) -> Placement {
+  claim result.bank == bank_of(entry.heading, entry.hand)
+  claim every piece in result.pieces { is_on_map(network, piece) }
+
+  // No part of a walk is dropped without a reason, and none is added.
+  claim length_of(result.pieces) <= entry.metres
+  claim (result.snag is none) == (length_of(result.pieces) == entry.metres)
+
+  // Going up, a branch is only taken if a landmark in the entry shows it.
+  claim if entry.heading is :up {
+    every piece in result.pieces {
+      has_evidence(network, piece.stretch, mentioned(network, entry.via))
+    }
+  }
+
+  claim if entry.heading is :up and landmark_reached(network, result.pieces) is some(end) {
+    result.pieces == below(network, end, length_of(result.pieces))
+  }
+
+  claim if entry.heading is :down and not result.pieces.is_empty() {
+    network.find(entry.start) is some(start)
+      and result.pieces == below(network, start, entry.metres)
+  }
+
+  bank = bank_of(entry.heading, entry.hand)
+  (start, via) = look_up(network, entry, today) catch snag {
+    return Placement { bank, pieces: [], snag }
+  }
+
+  route = match entry.heading {
+    :up => routes.upstream(network, start, entry.metres, via)
+    :down => routes.downstream(network, start, entry.metres)
+  }
+
+  Placement { bank, pieces: route.pieces, snag: route.stop.map(stop => Snag.stopped(stop)) }
+}
+
+// Someone who walks up to a landmark, and someone who walks back from it with the river on their
+// other side, are placed on the same bank of the same stretches.
+pub proof fn opposite_walks_match(network: Network, there: Entry, back: Entry, today: time.Date) {
+  require there.heading is :up, back.heading is :down
+  require back.metres == there.metres, back.hand != there.hand
+
+  spec up = place(network, there, today)
+  spec down = place(network, back, today)
+
+  claim up.bank == down.bank
+  claim if up.snag is none
+      and not down.pieces.is_empty()
+      and landmark_reached(network, up.pieces) == network.find(back.start) {
+    up.pieces == down.pieces
+  }
+}

@@ -1,0 +1,36 @@
+import ./sample { landmark, river }
+
+const today = time.Date { year: 2027, month: 1, day: 9 }
+
+fn placed(walk: Str, date: Str = "2027-01-09") -> Placement {
+  place(river(), shorthand.read("{date} {walk}")[0].entry() else panic("unreadable"), today)
+}
+
+test "banks are named looking downstream" {
+  expect placed("mill down 10m L 0").bank == :left and placed("mill down 10m R 0").bank == :right
+  expect placed("mill up 10m L 0").bank == :right and placed("mill up 10m R 0").bank == :left
+}
+
+test "the same bank, walked in opposite directions, is the same placement" {
+  there = placed("Quay up 850m L 3 via SPRING")
+  expect there.pieces.size == 4 and there.snag is none
+  expect there == placed("spring down 0.85km R 3 via mill")
+}
+
+test "an entry that contradicts the map or the calendar isn't placed at all" {
+  (placement, snag) = each(
+    (placed("mill up 10m L 1", date: "2027-01-10"), Snag.in_future),
+    (placed("mall up 10m L 1"), Snag.unknown_landmark("mall")),
+    (placed("mill up 10m L 1 via weir wier"), Snag.unknown_landmark("wier")),
+    (placed("mill up 10m L 1 via quay"), Snag.off_route("quay")),
+    (placed("pool up 10m L 1 via source"), Snag.off_route("source")),
+    (placed("weir down 10m L 1 via pool"), Snag.off_route("pool")),
+  )
+  expect placement.pieces == [] and placement.snag == snag
+}
+
+test "the certain part of a walk is placed, up to the fork" {
+  placement = placed("mill up 500m L 1")
+  expect placement.pieces.map(piece => piece.span.metres()) == [300]
+  expect placement.snag == :stopped(Stop { at: landmark("fork"), obstacle: :no_evidence })
+}
