@@ -1,6 +1,4 @@
-import ./sample { landmark, river }
-
-const today = time.Date { year: 2027, month: 1, day: 9 }
+import ./sample { landmark, river, today }
 
 fn placed(walk: Str, date: Str = "2027-01-09") -> Placement {
   place(river(), shorthand.read("{date} {walk}")[0].entry() else panic("unreadable"), today)

@@ -5,7 +5,8 @@
 //        spring --250-- pool --100                                  Otter
 //                      /
 //            pipe --50                                              Drain
-import ./network { LandmarkId, Network }
+import time
+import ./network { LandmarkId, Network, StretchId }
 import ./river_map
 
 pub const map = """
@@ -22,3 +23,9 @@ pub const map = """
 pub fn river() -> Network { river_map.read(map) }
 
 pub fn landmark(name: Str) -> LandmarkId { river().find(name) else panic("no {name}") }
+
+pub const today = time.Date { year: 2027, month: 1, day: 9 }
+
+pub fn stretch_below(name: Str) -> StretchId {
+  river().landmarks[landmark(name)].outflow else panic("{name} is a mouth")
+}

@@ -1,0 +1,36 @@
+import ./sample { river, stretch_below, today }
+
+fn surveyed(walks: [Str]) -> Survey {
+  Survey.of(river(), shorthand.read(walks.map(walk => "{today} {walk}").join("\n")), today)
+}
+
+fn Survey.bags_below(self, name: Str) -> Int { @tally(stretch_below(name)).bags }
+
+test "overlapping walks count once for distance, and each for bags" {
+  survey =
+    surveyed(["mill up 200m L 3", "mill up 200m L 3", "fork down 150m R 1", "mill up 9m R 2"])
+  expect survey.covered_metres(river(), stretch_below("fork"), :right) == 300
+  expect survey.covered_metres(river(), stretch_below("fork"), :left) == 9
+  expect survey.bags_below("fork") == 9
+}
+
+test "bags are shared by distance, and an odd one goes to the largest remainder" {
+  survey = surveyed(["quay up 900m L 10 via weir"])
+  expect ["mill", "fork", "weir"].map(name => survey.bags_below(name)) == [2, 3, 5]
+}
+
+test "a tied bag goes to the lower stretch, whichever way it was walked" {
+  survey = surveyed([each("mill up 400m L 2 via pool", "pool down 400m R 2")])
+  expect survey.bags_below("fork") == 2 and survey.bags_below("pool") == 0
+}
+
+test "bags from the distance that wasn't placed stay off every stretch" {
+  survey = surveyed(["mill up 400m L 8", "nowhere up 5m L 7"])
+  expect survey.bags_below("fork") == 6 and survey.tallies.sum(tally => tally.bags) == 6
+  expect survey.walks.map(walk => walk.shares.unplaced) == [2, 7]
+}
+
+test "the largest distance and count of bags don't overflow" {
+  survey = surveyed(["mill down 999999999m L 999999999"])
+  expect survey.bags_below("mill") == 200 and survey.walks[0].shares.unplaced == 999_999_799
+}
