@@ -2,17 +2,27 @@
 import cli
 import io
 import system
+import time
+import zone
 import ./compare
 import ./old_reader { OldReader }
+import ./report { Report }
+import ./river_map
 import ./shorthand { Line }
 
 // Reads a log of riverbank cleanups.
 data Options { command: Command }
 
 type Command =
+  | report(map: cli.File, log: cli.File, ReportOptions)  // place a log's walks on a river map
   | compare(log: cli.File)  // check that the old reader and the new one read a log alike
 
+data ReportOptions {
+  today: time.Date?,  // report as of this date
+}
+
 Options is cli.Cli { command as "COMMAND" }
+ReportOptions is cli.Cli { today as "--today DATE" }
 
 // The ways that a run can fail. Each one holds the message for the user.
 type Failure = bad_input(Text) | not_confirmed(Text) | output_lost(Text)
@@ -53,8 +63,29 @@ fn run_compare(log: cli.File) -> u8 {
   0
 }
 
+fn local_date() -> time.Date {
+  here = zone.local(system.time_zone()) catch e { fail Failure.bad_input("{e}") }
+  here.to_local(Clock.now()).date
+}
+
+fn run_report(map: cli.File, log: cli.File, options: ReportOptions) -> u8 {
+  map_text = read_file(map)
+  network = river_map.read(map_text) catch e {
+    fail Failure.bad_input("{map.text()}: {e.message()}")
+  }
+
+  settings = report.Settings { today: options.today else local_date() }
+  written = Report.of(network, read_log(log), settings)
+  print(written.text)
+  if written.is_complete { 0 } else { 1 }
+}
+
 fn run(command: Command) -> u8 {
+  // Nothing is printed about a log unless the readers agreed on it.
+  claim before print(_) { compare.disagreements returned [] }
+
   match command {
+    :report(map, log, options) => run_report(map, log, options)
     :compare(log) => run_compare(log)
   }
 }

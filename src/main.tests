@@ -1,9 +1,10 @@
 // These tests run the real main, and the real Python reader, on a simulated machine.
 import glue
 import server/scenarios { CommandResult, run_command, start_command, write_file }
+import ./sample
 
 fn with_log(log: Str, scene: fn()) {
-  scenarios.run(main, autostart: false, files: [("log", log)], scene)
+  scenarios.run(main, autostart: false, files: [("map", sample.map), ("log", log)], scene)
 }
 
 test "compare counts the lines that both readers agree on" with scenarios {
@@ -16,7 +17,7 @@ test "compare counts the lines that both readers agree on" with scenarios {
 test "a disagreement stops the run" with scenarios {
   with_log("oops\n", () => {
     OldReader.read.answer_next([])
-    expect run_command("compare log") == CommandResult {
+    expect run_command(each("compare log", "report map log")) == CommandResult {
       exit_code: 3,
       stderr: "riverbank: line 1: the old reader skips it, and the new one refuses it\n"
         + "riverbank: the readers disagree on 1 line\n",
@@ -53,5 +54,82 @@ test "lost output is a failure" with scenarios {
     process = start_command("compare log")
     process.close_output()
     expect process.wait_for_exit(1m) == 4
+  })
+}
+
+const january = """
+  2026-06-01 quay up 900m L 10 via weir
+  2027-01-03 mill up 420m L 7 via pipe
+  2027-01-04 pool down 150m R 3
+  2027-01-05 mill up 400m R 8
+
+  """
+
+test "a report has each stretch's bags, and what couldn't be placed" with scenarios {
+  with_log(january, () => {
+    expect run_command("report map log --today 2027-01-09") == CommandResult {
+      exit_code: 1,
+      stdout: """
+        Cleanups up to 2027-01-09
+        Walks: 4
+        Bags: 28, with 2 unplaced
+        Bank covered: 1,320 m of 3,600 m
+
+        Bags per stretch (left and right are looking downstream)
+        river  from    to    length  left covered  right covered  bags
+        Alder  source  weir   500 m           0 m            0 m     0
+        Alder  weir    fork   400 m           0 m          400 m     5
+        Alder  fork    mill   300 m         300 m          300 m    15
+        Alder  mill    quay   200 m           0 m          200 m     2
+        Otter  spring  pool   250 m           0 m            0 m     0
+        Otter  pool    fork   100 m           0 m          100 m     4
+        Drain  pipe    pool    50 m           0 m           20 m     0
+
+        Needs attention
+        line 4  100 m and 2 bags unplaced: no landmark says which branch was taken at fork
+
+        """,
+    }
+  })
+}
+
+test "each line that needs attention says why, in order" with scenarios {
+  log = """
+    2072-01-01 mill up 5m L 1
+    2027-01-01 mill up 5m
+    2027-01-01 m\u{1b}ll up 5m L 2
+    2027-01-01 mill down 5m L 3 via weir
+    2027-01-01 mill down 400m L 4
+    2027-01-01 fork up 5m L 5 via weir pool
+    """
+  with_log(log, () => {
+    expect run_command("report map log --today 2027-01-09").stdout.ends_with("""
+      Needs attention
+      line 1  5 m and 1 bag unplaced: 2072-01-01 is after the report's date
+      line 2  unreadable, so no bags are counted: expected DATE START up|down DISTANCE L|R BAGS
+      line 3  5 m and 2 bags unplaced: m\u{fffd}ll isn't on the map
+      line 4  5 m and 3 bags unplaced: weir isn't downstream of mill
+      line 5  200 m and 2 bags unplaced: the map ends at quay
+      line 6  5 m and 5 bags unplaced: its landmarks are on different branches at fork
+
+      """)
+  })
+}
+
+test "the report is for today unless it's told otherwise" with scenarios {
+  with_log("", () => {
+    run = run_command("report map log")
+    expect run.exit_code == 0
+      and run.stdout.starts_with("Cleanups up to {time.date(Clock.now())}\n")
+  })
+}
+
+test "a bad map is refused" with scenarios {
+  with_log("", () => {
+    write_file("map", "river,from,to,metres\nA,x,y,1\nA,x,z,1")
+    expect run_command("report map log") == CommandResult {
+      exit_code: 2,
+      stderr: "riverbank: map: more than one stretch flows from x\n",
+    }
   })
 }

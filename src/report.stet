@@ -1,0 +1,113 @@
+// Writes a survey out for people to read.
+import time
+import unicode
+import ./network { Network, StretchId }
+import ./placement { Bank, Snag }
+import ./rivers
+import ./shorthand { Line }
+import ./survey { Survey, Walk }
+
+pub data Settings { today: time.Date }
+
+// `is_complete` is false if some line of the log needs attention.
+pub data Report { text: Text, is_complete: Bool }
+
+fn metres(length: Int) -> Text { "{length.with_commas()} m" }
+
+fn summary(network: Network, survey: Survey, today: time.Date) -> Text {
+  placed = survey.tallies.sum(tally => tally.bags)
+  unplaced = survey.walks.sum(walk => walk.shares.unplaced)
+  var covered = 0, length = 0
+  for id: StretchId, stretch in network.stretches {
+    for bank in Bank.all {
+      covered += survey.covered_metres(network, id, bank)
+      length += stretch.metres
+    }
+  }
+
+  """
+    Cleanups up to {today}
+    Walks: {survey.walks.size.with_commas()}
+    Bags: {(placed + unplaced).with_commas()}, with {unplaced.with_commas()} unplaced
+    Bank covered: {metres(covered)} of {metres(length)}
+
+    """
+}
+
+fn stretch_table(network: Network, survey: Survey) -> Text {
+  var rows: List<List<Text>> = [
+    ["river", "from", "to", "length", "left covered", "right covered", "bags"],
+  ]
+  for river in rivers.list(network) {
+    for section in reverse river.sections {
+      stretch = network.stretches[section.stretch]
+      rows.push([
+        river.name,
+        network.landmarks[stretch.top].name,
+        network.landmarks[stretch.bottom].name,
+        metres(stretch.metres),
+        metres(survey.covered_metres(network, section.stretch, :left)),
+        metres(survey.covered_metres(network, section.stretch, :right)),
+        survey.tally(section.stretch).bags.with_commas(),
+      ])
+    }
+  }
+
+  "Bags per stretch (left and right are looking downstream)\n"
+    + unicode.format_table(rows, [:left, :left, :left, :right, :right, :right, :right])
+}
+
+fn describe_snag(network: Network, walk: Walk, snag: Snag) -> Text {
+  match snag {
+    :in_future => "{walk.entry.date} is after the report's date"
+    :unknown_landmark(name) => "{name} isn't on the map"
+    :off_route(name) => "{name} isn't {walk.entry.heading.name}stream of {walk.entry.start}"
+    :stopped(stop) => {
+      at = network.landmarks[stop.at].name
+      match stop.obstacle {
+        :end_of_map => "the map ends at {at}"
+        :no_evidence => "no landmark says which branch was taken at {at}"
+        :conflicting_evidence => "its landmarks are on different branches at {at}"
+      }
+    }
+  }
+}
+
+// Returns a row for each line of the log that needs attention.
+fn problem_rows(network: Network, lines: [Line], survey: Survey) -> List<List<Text>> {
+  var found = List<(Int, Text)>()
+  for line in lines {
+    if line.reading is :unreadable(mistake) {
+      found.push((line.number, "unreadable, so no bags are counted: {mistake.message}"))
+    }
+  }
+
+  for walk in survey.walks {
+    snag = walk.placement.snag else continue
+    missing = walk.entry.metres - walk.placement.pieces.sum(piece => piece.span.metres())
+    bags = walk.shares.unplaced.with_noun("bag", "bags")
+    found.push(
+      (
+        walk.line_number,
+        "{metres(missing)} and {bags} unplaced: {describe_snag(network, walk, snag)}",
+      )
+    )
+  }
+
+  found.sort_by(((number, _)) => number)
+  found.map(((number, message)) => ["line {number}", message])
+}
+
+pub fn Report.of(network: Network, lines: [Line], settings: Settings) -> Report {
+  survey = Survey.of(network, lines, settings.today)
+  var sections = List<Text>()
+  sections.push(summary(network, survey, settings.today))
+  sections.push(stretch_table(network, survey))
+
+  to_fix = problem_rows(network, lines, survey)
+  if not to_fix.is_empty() {
+    sections.push("Needs attention\n" + unicode.format_table(to_fix, []))
+  }
+
+  Report { text: sections.join("\n"), is_complete: to_fix.is_empty() }
+}
