@@ -17,8 +17,12 @@ type Command =
   | report(map: cli.File, log: cli.File, ReportOptions)  // place a log's walks on a river map
   | compare(log: cli.File)  // check that the old reader and the new one read a log alike
 
+type Rows = Size where it >= 1
+
 data ReportOptions {
   today: time.Date?,  // report as of this date
+  days: Size = 90,    // a bank is overdue after N days without a visit
+  top: Rows = 10,     // list the N longest lengths
 }
 
 Options is cli.Cli { command as "COMMAND" }
@@ -74,7 +78,12 @@ fn run_report(map: cli.File, log: cli.File, options: ReportOptions) -> u8 {
     fail Failure.bad_input("{map.text()}: {e.message()}")
   }
 
-  settings = report.Settings { today: options.today else local_date() }
+  settings = report.Settings {
+    today: options.today else local_date(),
+    days: options.days,
+    top: options.top,
+  }
+
   written = Report.of(network, read_log(log), settings)
   print(written.text)
   if written.is_complete { 0 } else { 1 }

@@ -65,9 +65,10 @@ const january = """
 
   """
 
-test "a report has each stretch's bags, and what couldn't be placed" with scenarios {
+test "a report has each stretch's bags, the longest gaps, and what couldn't be placed"
+    with scenarios {
   with_log(january, () => {
-    expect run_command("report map log --today 2027-01-09") == CommandResult {
+    expect run_command("report map log --today 2027-01-09 --top 3") == CommandResult {
       exit_code: 1,
       stdout: """
         Cleanups up to 2027-01-09
@@ -84,6 +85,18 @@ test "a report has each stretch's bags, and what couldn't be placed" with scenar
         Otter  spring  pool   250 m           0 m            0 m     0
         Otter  pool    fork   100 m           0 m          100 m     4
         Drain  pipe    pool    50 m           0 m           20 m     0
+
+        Overdue after 90 days: 2,880 m, longest 3 of 8
+        length  river  bank   from    to
+         900 m  Alder  left   source  fork
+         900 m  Alder  right  source  fork
+         350 m  Otter  left   spring  fork
+
+        Never visited: 2,280 m, longest 3 of 7
+        length  river  bank   from    to
+         900 m  Alder  left   source  fork
+         500 m  Alder  right  source  weir
+         350 m  Otter  left   spring  fork
 
         Needs attention
         line 4  100 m and 2 bags unplaced: no landmark says which branch was taken at fork
@@ -131,5 +144,21 @@ test "a bad map is refused" with scenarios {
       exit_code: 2,
       stderr: "riverbank: map: more than one stretch flows from x\n",
     }
+  })
+}
+
+test "a gap can end between landmarks, and --days says what's overdue" with scenarios {
+  with_log("2027-01-07 b up 30m R 0\n2027-01-07 a down 100m R 0\n2027-01-09 a down 70m L 0", () => {
+    write_file("map", "river,from,to,metres\nA,a,b,100")
+    expect run_command("report map log --today 2027-01-09 --days 1").stdout.ends_with("""
+      Overdue after 1 day: 130 m, longest 2 of 2
+      length  river  bank   from          to
+       100 m  A      right  a             b
+        30 m  A      left   30 m above b  b
+
+      Never visited: none
+
+      """)
+    expect run_command(each("report map log --days -1", "report map log --top 0")).exit_code == 2
   })
 }

@@ -2,12 +2,13 @@
 import time
 import unicode
 import ./network { Network, StretchId }
+import ./overdue { Gap }
 import ./placement { Bank, Snag }
-import ./rivers
+import ./rivers { River }
 import ./shorthand { Line }
 import ./survey { Survey, Walk }
 
-pub data Settings { today: time.Date }
+pub data Settings { today: time.Date, days: Size, top: Size }
 
 // `is_complete` is false if some line of the log needs attention.
 pub data Report { text: Text, is_complete: Bool }
@@ -34,11 +35,11 @@ fn summary(network: Network, survey: Survey, today: time.Date) -> Text {
     """
 }
 
-fn stretch_table(network: Network, survey: Survey) -> Text {
+fn stretch_table(network: Network, all_rivers: [River], survey: Survey) -> Text {
   var rows: List<List<Text>> = [
     ["river", "from", "to", "length", "left covered", "right covered", "bags"],
   ]
-  for river in rivers.list(network) {
+  for river in all_rivers {
     for section in reverse river.sections {
       stretch = network.stretches[section.stretch]
       rows.push([
@@ -55,6 +56,32 @@ fn stretch_table(network: Network, survey: Survey) -> Text {
 
   "Bags per stretch (left and right are looking downstream)\n"
     + unicode.format_table(rows, [:left, :left, :left, :right, :right, :right, :right])
+}
+
+fn describe_spot(network: Network, river: River, position: Int) -> Text {
+  spot = river.spot(network, position)
+  name = network.landmarks[spot.landmark].name
+  if spot.metres_above == 0 { name } else { "{metres(spot.metres_above)} above {name}" }
+}
+
+fn gap_table(title: Str, network: Network, all_rivers: [River], gaps: [Gap], top: Size) -> Text {
+  if gaps.is_empty() { return "{title}: none\n" }
+  shown = gaps.first_items(top)
+  var rows: List<List<Text>> = [["length", "river", "bank", "from", "to"]]
+  for gap in shown {
+    river = all_rivers[gap.river]
+    rows.push([
+      metres(gap.span.metres()),
+      river.name,
+      gap.bank.name,
+      describe_spot(network, river, gap.span.to),
+      describe_spot(network, river, gap.span.from),
+    ])
+  }
+
+  total = metres(gaps.sum(gap => gap.span.metres()))
+  "{title}: {total}, longest {shown.size.with_commas()} of {gaps.size.with_commas()}\n"
+    + unicode.format_table(rows, [:right])
 }
 
 fn describe_snag(network: Network, walk: Walk, snag: Snag) -> Text {
@@ -100,9 +127,20 @@ fn problem_rows(network: Network, lines: [Line], survey: Survey) -> List<List<Te
 
 pub fn Report.of(network: Network, lines: [Line], settings: Settings) -> Report {
   survey = Survey.of(network, lines, settings.today)
+  all_rivers = rivers.list(network)
   var sections = List<Text>()
   sections.push(summary(network, survey, settings.today))
-  sections.push(stretch_table(network, survey))
+  sections.push(stretch_table(network, all_rivers, survey))
+
+  late = overdue.longest_gaps(
+    all_rivers,
+    survey,
+    date => overdue.is_recent(date, settings.today, settings.days),
+  )
+  late_title = "Overdue after {settings.days.with_noun("day", "days")}"
+  sections.push(gap_table(late_title, network, all_rivers, late, settings.top))
+  unvisited = overdue.longest_gaps(all_rivers, survey, _ => true)
+  sections.push(gap_table("Never visited", network, all_rivers, unvisited, settings.top))
 
   to_fix = problem_rows(network, lines, survey)
   if not to_fix.is_empty() {
