@@ -23,6 +23,7 @@ data ReportOptions {
   today: time.Date?,  // report as of this date
   days: Size = 90,    // a bank is overdue after N days without a visit
   top: Rows = 10,     // list the N longest lengths
+  walks: Bool,        // also list where each walk was placed
 }
 
 Options is cli.Cli { command as "COMMAND" }
@@ -82,6 +83,7 @@ fn run_report(map: cli.File, log: cli.File, options: ReportOptions) -> u8 {
     today: options.today else local_date(),
     days: options.days,
     top: options.top,
+    lists_walks: options.walks,
   }
 
   written = Report.of(network, read_log(log), settings)

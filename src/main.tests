@@ -162,3 +162,18 @@ test "a gap can end between landmarks, and --days says what's overdue" with scen
     expect run_command(each("report map log --days -1", "report map log --top 0")).exit_code == 2
   })
 }
+
+test "--walks shows where each walk went" with scenarios {
+  with_log("2027-01-03 mill up 420m L 7 via pipe\n2027-01-04 pool down 150m R 3", () => {
+    expect run_command("report map log --today 2027-01-09 --walks").stdout.ends_with("""
+      Where each walk was placed
+      line  river  bank   from             to                bags
+         1  Drain  right  20 m above pool  pool                 0
+         1  Otter  right  pool             fork                 2
+         1  Alder  right  fork             mill                 5
+         2  Otter  right  pool             fork                 2
+         2  Alder  right  fork             250 m above mill     1
+
+      """)
+  })
+}

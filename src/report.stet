@@ -4,11 +4,11 @@ import unicode
 import ./network { Network, StretchId }
 import ./overdue { Gap }
 import ./placement { Bank, Snag }
-import ./rivers { River }
+import ./rivers { River, Spot }
 import ./shorthand { Line }
 import ./survey { Survey, Walk }
 
-pub data Settings { today: time.Date, days: Size, top: Size }
+pub data Settings { today: time.Date, days: Size, top: Size, lists_walks: Bool }
 
 // `is_complete` is false if some line of the log needs attention.
 pub data Report { text: Text, is_complete: Bool }
@@ -58,8 +58,7 @@ fn stretch_table(network: Network, all_rivers: [River], survey: Survey) -> Text 
     + unicode.format_table(rows, [:left, :left, :left, :right, :right, :right, :right])
 }
 
-fn describe_spot(network: Network, river: River, position: Int) -> Text {
-  spot = river.spot(network, position)
+fn describe_spot(network: Network, spot: Spot) -> Text {
   name = network.landmarks[spot.landmark].name
   if spot.metres_above == 0 { name } else { "{metres(spot.metres_above)} above {name}" }
 }
@@ -74,14 +73,34 @@ fn gap_table(title: Str, network: Network, all_rivers: [River], gaps: [Gap], top
       metres(gap.span.metres()),
       river.name,
       gap.bank.name,
-      describe_spot(network, river, gap.span.to),
-      describe_spot(network, river, gap.span.from),
+      describe_spot(network, river.spot(network, gap.span.to)),
+      describe_spot(network, river.spot(network, gap.span.from)),
     ])
   }
 
   total = metres(gaps.sum(gap => gap.span.metres()))
   "{title}: {total}, longest {shown.size.with_commas()} of {gaps.size.with_commas()}\n"
     + unicode.format_table(rows, [:right])
+}
+
+fn walk_table(network: Network, survey: Survey) -> Text {
+  var rows: List<List<Text>> = [["line", "river", "bank", "from", "to", "bags"]]
+  for walk in survey.walks {
+    for at, piece in reverse walk.placement.pieces {
+      stretch = network.stretches[piece.stretch]
+      rows.push([
+        "{walk.line_number}",
+        stretch.river,
+        walk.placement.bank.name,
+        describe_spot(network, Spot.on(stretch, piece.span.to)),
+        describe_spot(network, Spot.on(stretch, piece.span.from)),
+        walk.shares.placed[at].with_commas(),
+      ])
+    }
+  }
+
+  "Where each walk was placed\n"
+    + unicode.format_table(rows, [:right, :left, :left, :left, :left, :right])
 }
 
 fn describe_snag(network: Network, walk: Walk, snag: Snag) -> Text {
@@ -141,6 +160,7 @@ pub fn Report.of(network: Network, lines: [Line], settings: Settings) -> Report 
   sections.push(gap_table(late_title, network, all_rivers, late, settings.top))
   unvisited = overdue.longest_gaps(all_rivers, survey, _ => true)
   sections.push(gap_table("Never visited", network, all_rivers, unvisited, settings.top))
+  if settings.lists_walks { sections.push(walk_table(network, survey)) }
 
   to_fix = problem_rows(network, lines, survey)
   if not to_fix.is_empty() {

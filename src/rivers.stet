@@ -1,5 +1,5 @@
 // Joins stretches end to end into rivers. At a fork, the branch with the same name carries on.
-import ./network { LandmarkId, Network, StretchId }
+import ./network { LandmarkId, Network, Stretch, StretchId }
 
 // `start` is how far the stretch's bottom is above the river's.
 pub data Section { stretch: StretchId, start: Int }
@@ -31,11 +31,14 @@ pub fn list(network: Network) -> List<River> {
 // A place on a river, as a distance upstream of the landmark at or below it.
 pub data Spot { landmark: LandmarkId, metres_above: Int }
 
+pub fn Spot.on(stretch: Stretch, metres_above: Int) -> Spot {
+  if metres_above == stretch.metres { return Spot { landmark: stretch.top, metres_above: 0 } }
+  Spot { landmark: stretch.bottom, metres_above }
+}
+
 pub fn River.spot(self, network: Network, position: Int) -> Spot {
   require 0 <= position <= @metres
 
   section = @sections[@sections.partition_point(section => section.start <= position) - 1]
-  stretch = network.stretches[section.stretch]
-  if position == @metres { return Spot { landmark: stretch.top, metres_above: 0 } }
-  Spot { landmark: stretch.bottom, metres_above: position - section.start }
+  Spot.on(network.stretches[section.stretch], position - section.start)
 }
