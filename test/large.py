@@ -1,0 +1,35 @@
+#!/usr/bin/env python3
+"""Runs the built program, $PROGRAM, on 20,000 stretches and 200,000 walks."""
+
+import os
+import random
+import subprocess
+
+FORKS, WALKS = 10_000, 200_000
+rng = random.Random(1)
+
+# One long river, with a tributary at every landmark but its mouth.
+with open("map.csv", "w") as rows:
+    print("river,from,to,metres", file=rows)
+    for n in range(1, FORKS + 1):
+        print(f"Main,m{n},m{n - 1},100\nBrook {n},b{n},m{n},100", file=rows)
+
+# The first walk goes up the whole right bank. The rest stay on the main river's left, below m9000.
+bags = 7
+with open("log", "w") as log:
+    print(f"2027-01-01 m0 up 1000km L 7 via m{FORKS}", file=log)
+    print("2027-01-01 m9000 down 900km L 0", file=log)
+    for _ in range(WALKS - 2):
+        start, count = rng.randrange(8_000), rng.randrange(9)
+        bags += count
+        print(f"2027-01-02 m{start} up {rng.randint(1, 900)}m R {count} via m{start + 10}", file=log)
+
+report = subprocess.run(
+    [os.environ["PROGRAM"], "report", "map.csv", "log", "--today", "2027-01-09", "--top", "1"],
+    check=True,
+    stdout=subprocess.PIPE,
+    text=True,
+).stdout
+assert f"Bags: {bags:,}, with 0 unplaced\n" in report, report[:200]
+assert "Bank covered: 1,900,000 m of 4,000,000 m\n" in report, report[:200]
+assert report.endswith("100,000 m  Main   left  m10000  m9000\n"), report[-200:]
