@@ -17,7 +17,7 @@ type Command =
   | report(map: cli.File, log: cli.File, ReportOptions)  // place a log's walks on a river map
   | compare(log: cli.File)  // check that the old reader and the new one read a log alike
 
-type Rows = Size where it >= 1
+type Rows = Int where it >= 1
 
 data ReportOptions {
   today: time.Date?,  // report as of this date

@@ -8,7 +8,7 @@ import ./rivers { River, Spot }
 import ./shorthand { Line }
 import ./survey { Survey, Walk }
 
-pub data Settings { today: time.Date, days: Size, top: Size, lists_walks: Bool }
+pub data Settings { today: time.Date, days: Size, top: Int, lists_walks: Bool }
 
 // `is_complete` is false if some line of the log needs attention.
 pub data Report { text: Text, is_complete: Bool }
@@ -63,7 +63,7 @@ fn describe_spot(network: Network, spot: Spot) -> Text {
   if spot.metres_above == 0 { name } else { "{metres(spot.metres_above)} above {name}" }
 }
 
-fn gap_table(title: Str, network: Network, all_rivers: [River], gaps: [Gap], top: Size) -> Text {
+fn gap_table(title: Str, network: Network, all_rivers: [River], gaps: [Gap], top: Int) -> Text {
   if gaps.is_empty() { return "{title}: none\n" }
   shown = gaps.first_items(top)
   var rows: List<List<Text>> = [["length", "river", "bank", "from", "to"]]
