@@ -1,8 +1,15 @@
 #!/bin/sh
-# Runs the built program, $PROGRAM, on a log that the Python module stored.
+# Runs the built program, $PROGRAM, on a log that the Python module stored, and on the demo.
 set -eu
 project=$(dirname "$0")/..
 
 python3 "$project/python/cleanup_log.py" log 2027-01-03 mill up 1.2km L 4 via otter-pool
 python3 "$project/python/cleanup_log.py" log 2027-01-04 mill down 300m R 2
 test "$("$PROGRAM" compare log)" = 'The readers agree: 2 walks, and 0 unreadable lines.'
+
+# One of the demo's walks meets a fork with no evidence, so its report exits with 1.
+code=0
+"$PROGRAM" report "$project/demo/river.csv" "$project/demo/walks.log" --today 2027-01-09 --top 3 \
+  > report || code=$?
+test "$code" = 1
+diff "$project/demo/report.txt" report

@@ -1,0 +1,28 @@
+Cleanups up to 2027-01-09
+Walks: 5
+Bags: 30, with 1 unplaced
+Bank covered: 4,600 m of 14,800 m
+
+Bags per stretch (left and right are looking downstream)
+river        from        to           length  left covered  right covered  bags
+Alder        source      weir        2,500 m           0 m            0 m     0
+Alder        weir        fork        1,400 m       1,400 m            0 m     6
+Alder        fork        mill          800 m         800 m          800 m    14
+Alder        mill        quay        1,200 m           0 m        1,200 m     7
+Otter Brook  spring      otter-pool    900 m           0 m            0 m     0
+Otter Brook  otter-pool  fork          600 m         400 m            0 m     2
+
+Overdue after 90 days: 11,600 m, longest 3 of 5
+ length  river        bank   from    to
+3,900 m  Alder        left   source  fork
+3,900 m  Alder        right  source  fork
+1,500 m  Otter Brook  right  spring  fork
+
+Never visited: 10,200 m, longest 3 of 5
+ length  river        bank   from    to
+3,900 m  Alder        right  source  fork
+2,500 m  Alder        left   source  weir
+1,500 m  Otter Brook  right  spring  fork
+
+Needs attention
+line 6  200 m and 1 bag unplaced: no landmark says which branch was taken at fork
