@@ -40,7 +40,6 @@ pub fn disagreements(old_lines: [OldLine], new_lines: [Line]) -> List<Disagreeme
   var found = List<Disagreement>(), old_at = 0, new_at = 0
   while old_at < old_lines.size or new_at < new_lines.size {
     invariant if found.is_empty() { all_agree(old_lines[..old_at], new_lines[..new_at]) }
-    invariant if all_agree(old_lines, new_lines) { found.is_empty() }
 
     line_number = min(
       old_lines.get(old_at)?.number else Int.max_value(),

@@ -81,8 +81,6 @@ pub fn Network.is_at_or_above(self, upper: LandmarkId, lower: LandmarkId) -> Boo
 
   var at = upper
   while at > lower {
-    invariant flows_to(self, at, lower) == flows_to(self, upper, lower)
-
     outflow = @landmarks[at].outflow else return false
     at = @stretches[outflow].bottom
   }

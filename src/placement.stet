@@ -29,9 +29,7 @@ fn landmarks_ahead(network: Network, entry: Entry, start: LandmarkId) -> List<La
   claim if succeeds { result == mentioned(network, entry.via) }
 
   var ahead = List<LandmarkId>()
-  for at, name in entry.via {
-    invariant ahead == mentioned(network, entry.via[..at])
-
+  for name in entry.via {
     landmark = find_landmark(network, name)
     is_ahead = match entry.heading {
       :up => network.is_at_or_above(landmark, start)

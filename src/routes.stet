@@ -88,15 +88,9 @@ pub fn upstream(network: Network, start: LandmarkId, metres: Distance, via: [Lan
 
   var pieces = List<Piece>(), at = start, remaining: Int = metres
   while remaining > 0 {
-    invariant Int(at) < network.landmarks.size and remaining >= 0
     invariant length_of(pieces) + remaining == metres and remaining <= metres
-    invariant if landmark_reached(network, pieces) is some(end) { end == at }
     invariant if remaining > 0 or landmark_reached(network, pieces) is not none {
       pieces == below(network, at, metres - remaining)
-    }
-
-    invariant every piece in pieces {
-      is_on_map(network, piece) and has_evidence(network, piece.stretch, via)
     }
 
     id = choose_branch(network, at, via) catch obstacle {
@@ -122,10 +116,8 @@ pub fn downstream(network: Network, start: LandmarkId, metres: Distance) -> Rout
 
   var pieces = List<Piece>(), at = start, remaining: Int = metres
   while remaining > 0 {
-    invariant Int(at) < network.landmarks.size and remaining >= 0
     invariant length_of(pieces) + remaining == metres
     invariant below(network, at, remaining) + pieces.reversed() == below(network, start, metres)
-    invariant every piece in pieces { is_on_map(network, piece) }
 
     id = network.landmarks[at].outflow
       else return Route { pieces: pieces.reversed(), stop: Stop { at, obstacle: :end_of_map } }

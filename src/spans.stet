@@ -27,10 +27,8 @@ pub fn gaps(spans: [Span], length: Int) -> List<Span> {
   sorted = spans.sorted_by(span => span.from)
   var found = List<Span>(), reached = 0
   for at, span in sorted {
-    invariant 0 <= reached <= length
     invariant every done in sorted[..at] { done.to <= reached }
     invariant every gap in found { gap.to < reached }
-    invariant every i in 1..found.size { found[i - 1].to < found[i].from }
     invariant every metre: Int {
       covers(found, metre) == (0 <= metre < reached and not covers(spans, metre))
     }

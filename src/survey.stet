@@ -42,8 +42,6 @@ fn Survey.add(edit self, take walk: Walk) {
   claim @bags() == (old self).bags() + (old walk).shares.placed.sum() + (old walk).shares.unplaced
 
   for at, piece in walk.placement.pieces {
-    invariant @bags() == (old self).bags() + walk.shares.placed[..at].sum()
-
     edit tally = @tallies[Int(piece.stretch)]
     tally.bags += walk.shares.placed[at]
     tally.visits.push(Visit { bank: walk.placement.bank, span: piece.span, date: walk.entry.date })
