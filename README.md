@@ -67,10 +67,10 @@ A CSV file such as `demo/river.csv`, with the columns `river,from,to,metres` and
 
 ## What's proved, and what's tested
 Proved, for every network and every entry:
-- **Opposite walks match.** The left going up is always the right going down, and the other way round. A walk up to a landmark and the walk back from it cover the same parts of the same stretches.
+- **Opposite walks match.** The left going up is always the right going down, and the other way round. When a walk up to a landmark and the walk back from it are both placed, they cover the same parts of the same stretches.
 - **No branch without evidence.** An upstream walk is only put on a branch of a fork if its entry names a landmark up that branch, and none up any other. If any of a walk's distance isn't placed, it's given a reason.
 - **Every bag counts once.** The stretches' bags and the unplaced ones add up to those on the log's readable lines.
 - **Overlaps count once.** Given the visits to a bank, the distance covered counts each visited metre once, and the gaps are exactly the unvisited metres, never cut in two, and sorted longest first. Picking out a bank's visits, and the recent ones, is only tested.
-- **The readers are compared in full.** Nothing is printed on standard output unless the comparison found no difference, and it finds one whenever an entry or its line number differs.
+- **The readers are compared in full.** No report is printed unless the comparison found no difference, and it finds one whenever an entry or its line number differs.
 
 Only tested: both readers, the Python module's storing, reading the map and looking up its names, the wording of the report, and that a walk with enough evidence is followed to its end. Placing, sharing bags by distance and finding gaps are also compared with a slow model, on generated rivers. A map of 20,000 stretches with 200,000 walks takes about 3 seconds.
