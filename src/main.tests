@@ -1,10 +1,16 @@
 // These tests run the real main, and the real Python reader, on a simulated machine.
 import glue
-import server/scenarios { CommandResult, run_command, start_command, write_file }
+import server/scenarios { CommandResult, move_clock, run_command, start_command, write_file }
 import ./sample
 
-fn with_log(log: Str, scene: fn()) {
-  scenarios.run(main, autostart: false, files: [("map", sample.map), ("log", log)], scene)
+fn with_log(log: Str, time_zone: Str = "UTC", scene: fn()) {
+  scenarios.run(
+    main,
+    autostart: false,
+    settings: ["TZ={time_zone}"],
+    files: [("map", sample.map), ("log", log)],
+    scene,
+  )
 }
 
 test "compare counts the lines that both readers agree on" with scenarios {
@@ -134,6 +140,105 @@ test "the report is for today unless it's told otherwise" with scenarios {
     run = run_command("report map log")
     expect run.exit_code == 0
       and run.stdout.starts_with("Cleanups up to {time.date(Clock.now())}\n")
+  })
+}
+
+test "today is the date where the machine is, and not at Greenwich" with scenarios {
+  // The simulated clock starts on 2027-03-01, just after 09:00 UTC.
+  (time_zone, hours_later, today, exit_code) = each(
+    ("NZST-12", 2, "2027-03-01", 1),
+    ("NZST-12", 3, "2027-03-02", 0),
+    ("HST10", 24, "2027-03-01", 1),
+    ("HST10", 25, "2027-03-02", 0),
+  )
+  with_log("2027-03-02 mill up 5m L 1", time_zone: time_zone, () => {
+    move_clock(1h * hours_later)
+    run = run_command("report map log")
+    expect run.stdout.starts_with("Cleanups up to {today}\n") and run.exit_code == exit_code
+  })
+}
+
+test "an unknown time zone is refused, unless --today makes it needless" with scenarios {
+  with_log("", time_zone: "Nowhere/Special", () => {
+    expect run_command("report map log") is CommandResult { exit_code: 2, stdout: "", .. }
+    expect run_command("report map log --today 2027-01-09").exit_code == 0
+  })
+}
+
+test "any one kind of trouble is enough to exit with 1" with scenarios {
+  (line, exit_code) = each(
+    ("# only a note", 0),
+    ("2027-01-09 mill up 5m L 1", 0),
+    ("2027-01-09 mill up 5m L many", 1),
+    ("2027-01-10 mill up 5m L 0", 1),
+    ("2027-01-09 mall up 5m L 0", 1),
+    ("2027-01-09 mill up 5m L 0 via quay", 1),
+    ("2027-01-09 mill up 301m L 0", 1),
+    ("2027-01-09 mill down 201m L 0", 1),
+  )
+  with_log("2027-01-09 quay up 5m L 1\n{line}\n2027-01-09 quay up 5m R 1", () => {
+    run = run_command("report map log --today 2027-01-09")
+    expect run.exit_code == exit_code and run.stdout.contains("Needs attention") == (exit_code == 1)
+  })
+}
+
+test "a bank is overdue from the day after the limit, which is 90 days unless it's given"
+    with scenarios {
+  (option, last_day, day_after) = each(
+    ("", "2027-04-09", "2027-04-10"),
+    ("--days 0", "2027-01-09", "2027-01-10"),
+    ("--days 1", "2027-01-10", "2027-01-11"),
+    ("--days 731", "2029-01-09", "2029-01-10"),
+  )
+  with_log("2027-01-09 a down 100m L 0\n2027-01-09 a down 100m R 0", () => {
+    write_file("map", "river,from,to,metres\nA,a,b,100")
+    expect run_command("report map log --today {last_day} {option}").stdout
+      .ends_with(": none\n\nNever visited: none\n")
+    expect run_command("report map log --today {day_after} {option}").stdout
+      .contains(": 200 m, longest 2 of 2\n")
+  })
+}
+
+test "the oldest visit is still a visit, however long ago" with scenarios {
+  with_log("0001-01-01 a down 100m L 0\n0001-01-01 a down 100m R 0", () => {
+    write_file("map", "river,from,to,metres\nA,a,b,100")
+    report = run_command("report map log --today 9999-12-31").stdout
+    expect report.contains("Overdue after 90 days: 200 m")
+      and report.ends_with("Never visited: none\n")
+  })
+}
+
+test "--top sets the rows of both tables, and is 10 unless it's given" with scenarios {
+  (option, rows) = each(("", 10), ("--top 1", 1), ("--top 11", 11), ("--top 1000", 60))
+  with_log("", () => {
+    var map = "river,from,to,metres\n"
+    for n in 1..=30 { map.add("R{n},spring{n},sea,{n}\n") }
+    write_file("map", map)
+    tables = run_command("report map log {option}").stdout.split_text("\n\n").list()[2..]
+    expect tables.size == 2
+    for listing in tables {
+      expect listing.contains(": 930 m, longest {rows} of 60\n")
+        and listing.lines().size == rows + 2
+    }
+  })
+}
+
+test "equal lengths go by the river nearest a mouth, then left bank first, then lowest first"
+    with scenarios {
+  with_log("2027-01-09 b up 5m L 0 via c\n2027-01-09 b up 5m R 0 via c", () => {
+    write_file("map", "river,from,to,metres\nFar,x,c,5\nMain,c,b,10\nNear,y,b,5\nMain,b,a,5")
+    expect run_command("report map log --today 2027-01-09").stdout.ends_with("""
+      length  river  bank   from  to
+         5 m  Main   left   b     a
+         5 m  Main   left   c     5 m above b
+         5 m  Main   right  b     a
+         5 m  Main   right  c     5 m above b
+         5 m  Near   left   y     b
+         5 m  Near   right  y     b
+         5 m  Far    left   x     c
+         5 m  Far    right  x     c
+
+      """)
   })
 }
 
