@@ -20,11 +20,11 @@
 - A walk is on one bank. Someone who cleared both writes two lines.
 - A distance is at least a metre. It, a stretch's length and a count of bags each have at most nine digits.
 - A line that neither reader can read is listed, and its bags aren't in any total. `compare` counts it as agreement.
-- A walk isn't placed at all if it's dated after the report, names a landmark that isn't on the map, or names one that isn't ahead of its start. Its bags are unplaced.
+- A walk isn't placed at all if it's dated after the report, names a landmark that isn't on the map, or names one that's neither its start nor ahead of it. Its bags are unplaced.
 - Only landmarks are evidence at a fork. A river's name isn't, nor a distance that fits just one branch. Landmarks on different branches stop the walk at that fork.
 - Bags left over from sharing go to the largest remainders. A tie goes to the lowest stretch, and to the unplaced distance last.
 - A visit exactly `--days` ago is still recent. A walk with no bags is a visit.
 - A length of bank runs on past landmarks and forks while the river keeps its name, and ends where the name does. So a map is refused if two branches of a fork both have the name of the river below.
-- Equal lengths are listed from the rivers nearest a mouth, counting stretches, then left bank first, then lowest first.
+- Equal lengths are listed from the rivers nearest a mouth, counting stretches, then left bank first, then lowest first. Rivers that are equally near go by the order of the map's rows, compared from the mouth up.
 - A map may hold several separate river systems, and other columns, which are ignored. One with a circle or no stretches is refused.
 - Files are UTF-8. A log's lines may end in LF, CR LF or CR.

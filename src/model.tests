@@ -1,5 +1,6 @@
 // Compares a survey with a slow model that steps along the bank a metre at a time, on small
 // generated rivers. The model uses none of the program's code.
+import time
 import ./overdue
 import ./placement { Bank }
 import ./river_map
@@ -8,12 +9,14 @@ import ./sample { today }
 import ./shorthand
 import ./survey { Survey }
 
-type Mark = Int where 0 <= it <= 6
+type Mark = Int where -1 <= it <= 6
 type Short = Int where 1 <= it <= 3
 
-// Landmark 0 is the mouth. Landmark n is the top of reach n - 1, which drains to an earlier one.
-data Reach { drains_to: Mark, metres: Short }
+// Landmarks 0 and -1 are mouths. Landmark n is the top of reach n - 1, which drains to an earlier
+// one. The map's rows are sorted by `row`.
+data Reach { drains_to: Mark, metres: Short, has_new_name: Bool, row: Short }
 
+type ReachCount = Int where 1 <= it <= 6
 type Age = Int where -1 <= it <= 3
 type Steps = Int where 1 <= it <= 9
 
@@ -29,21 +32,30 @@ data Outing {
 
 fn Outing.mentions(self) -> List<Int> { [@via.0, @via.1].filter_map(mark => mark.map(n => Int(n))) }
 
+fn Outing.date(self) -> time.Date { today.plus_days(-@age) else panic("that's this year") }
+
+fn Outing.heading(self) -> Str {
+  if @is_up { "up" } else { "down" }
+}
+
 // One metre of one bank: the landmark above it, and how far it is from the one below.
 data Cell { top: Int, metre: Int, is_left: Bool }
 
 data World { reaches: List<Reach> }
 
-fn World.below(self, top: Int) -> Int { @reaches[top - 1].drains_to % top }
+fn World.below(self, top: Int) -> Int { (@reaches[top - 1].drains_to + 1) % (top + 1) - 1 }
 fn World.metres(self, top: Int) -> Int { @reaches[top - 1].metres }
 
-fn World.above(self, mark: Int) -> List<Int> {
-  var tops = List<Int>()
-  for top in 1..=@reaches.size {
-    if @below(top) == mark { tops.push(top) }
-  }
+// The top of each reach, in the order of the map's rows.
+fn World.tops(self) -> List<Int> {
+  List.filled_by(@reaches.size, at => at + 1).sorted_by(top => (@reaches[top - 1].row, -top))
+}
 
-  tops
+fn World.above(self, mark: Int) -> List<Int> { @tops().filter(top => @below(top) == mark) }
+
+// A landmark's own row of the map, or for a mouth, the first that names it.
+fn World.row(self, mark: Int) -> Int? {
+  @tops().find_where(top => mark == if mark > 0 { top } else { @below(top) })
 }
 
 fn World.way_down(self, mark: Int) -> List<Int> {
@@ -52,69 +64,124 @@ fn World.way_down(self, mark: Int) -> List<Int> {
   way
 }
 
-// The first branch at each fork keeps the river's name, which is that of its lowest reach.
+// At most one branch at a landmark keeps the river's name, which is that of its lowest reach.
 fn World.river(self, top: Int) -> Int {
   below = @below(top)
-  if below > 0 and @above(below)[0] == top { @river(below) } else { top }
+  main_branch = @above(below).filter(branch => not @reaches[branch - 1].has_new_name).min()
+  if below > 0 and main_branch == top { @river(below) } else { top }
 }
 
-fn World.walked(self, outing: Outing) -> List<Cell> {
-  mentions = outing.mentions()
-  if outing.age < 0 or outing.start > @reaches.size { return [] }
-  for mark in mentions {
-    if mark > @reaches.size { return [] }
-    if outing.is_up and not @way_down(mark).has(outing.start) { return [] }
-    if not outing.is_up and not @way_down(outing.start).has(mark) { return [] }
+// The rivers, nearest a mouth first, and then by the rows that lead up to them.
+fn World.rivers(self) -> List<Int> {
+  @tops().filter(top => @river(top) == top).sorted_by(river => {
+    way_up = @way_down(river).reversed()
+    (way_up.size, way_up.filter_map(mark => @row(mark)))
+  })
+}
+
+// A river's reaches, going upstream.
+fn World.course(self, river: Int) -> List<Int> {
+  @tops().filter(top => @river(top) == river).sorted()
+}
+
+// Why none of an outing can be placed.
+fn World.refusal(self, outing: Outing) -> Text? {
+  start: Int = outing.start
+  if outing.age < 0 { return "{outing.date()} is after the report's date" }
+  if @row(start) is none { return "{start} isn't on the map" }
+  for mark in outing.mentions() {
+    if @row(mark) is none { return "{mark} isn't on the map" }
+    is_ahead = if outing.is_up { @way_down(mark).has(start) } else { @way_down(start).has(mark) }
+    if not is_ahead { return "{mark} isn't {outing.heading()}stream of {start}" }
   }
 
+  none
+}
+
+// Every metre ahead of the walker, in order, and what's in the way after those.
+fn World.ahead(self, outing: Outing) -> (List<Cell>, Text) {
+  if @refusal(outing) is some(reason) { return ([], reason) }
   is_left = outing.is_left_hand != outing.is_up
   var cells = List<Cell>(), at: Int = outing.start
   loop {
     if outing.is_up {
       var tops = @above(at)
+      if tops.is_empty() { return (cells, "the map ends at {at}") }
       if tops.size > 1 {
-        tops.retain(top => mentions.any(mark => @way_down(mark).has(top)))
+        tops.retain(top => outing.mentions().any(mark => @way_down(mark).has(top)))
       }
 
-      if tops.size != 1 { break }
+      if tops.is_empty() {
+        return (cells, "no landmark says which branch was taken at {at}")
+      }
+
+      if tops.size > 1 {
+        return (cells, "its landmarks are on different branches at {at}")
+      }
+
       at = tops[0]
       for metre in 0..@metres(at) { cells.push(Cell { top: at, metre, is_left }) }
     } else {
-      if at == 0 { break }
+      if at <= 0 { return (cells, "the map ends at {at}") }
       for metre in reverse 0..@metres(at) { cells.push(Cell { top: at, metre, is_left }) }
       at = @below(at)
     }
   }
-
-  cells.truncate(outing.steps)
-  cells
 }
 
-// Each gap, as its river, whether it's on the left, and where it starts and ends.
-fn World.gaps(self, visited: [Cell]) -> List<(Text, Bool, Int, Int)> {
-  var found = List<(Text, Bool, Int, Int)>()
-  for river in 1..=@reaches.size {
+fn World.walked(self, outing: Outing) -> List<Cell> {
+  (cells, _) = @ahead(outing)
+  copy cells.first_items(outing.steps)
+}
+
+// The bags for each reach that was walked, by its top. The unplaced ones are under 0.
+fn World.shares(self, outing: Outing) -> Map<Int, Int> {
+  cells = @walked(outing)
+  var steps = Map<Int, Int>()
+  for top in cells.map(cell => cell.top).sorted() { steps.increment(top) }
+  steps[0] = outing.steps - cells.size
+
+  // Each bag in turn goes to the first of those that are owed the most.
+  var shares = Map.of(steps.keys(), top => (top, 0))
+  for _ in 0..Int(outing.bags) {
+    neediest =
+      steps.keys().min_by(top => shares[top] * outing.steps - Int(outing.bags) * steps[top])
+    shares.increment(neediest else panic("0 is always there"))
+  }
+
+  shares
+}
+
+// `from` and `to` are measured from the river's bottom.
+data Length { river: Int, is_left: Bool, from: Int, to: Int }
+
+// The unbroken lengths that weren't visited, in the order of the report.
+fn World.gaps(self, visited: [Cell]) -> List<Length> {
+  var found = List<Length>()
+  for river in @rivers() {
     for is_left in [true, false] {
       var position = 0, is_in_gap = false
-      for top in 1..=@reaches.size {
-        if @river(top) != river { continue }
+      for top in @course(river) {
         for metre in 0..@metres(top) {
           was_in_gap = is_in_gap
           is_in_gap = not visited.has(Cell { top, metre, is_left })
-          if is_in_gap and not was_in_gap { found.push(("R{river}", is_left, position, position)) }
+          if is_in_gap and not was_in_gap {
+            found.push(Length { river, is_left, from: position, to: position })
+          }
+
           position += 1
-          if is_in_gap { found[found.size - 1].3 = position }
+          if is_in_gap { found[found.size - 1].to = position }
         }
       }
     }
   }
 
-  found.sorted()
+  found.sorted_by(gap => gap.from - gap.to)
 }
 
 fn World.map_text(self) -> Text {
   var text = "river,from,to,metres\n"
-  for top in reverse 1..@reaches.size + 1 {
+  for top in @tops() {
     text.add("R{@river(top)},{top},{@below(top)},{@metres(top)}\n")
   }
 
@@ -122,8 +189,6 @@ fn World.map_text(self) -> Text {
 }
 
 fn Outing.line(self) -> Text {
-  date = today.plus_days(-@age) else panic("that's this year")
-  heading = if @is_up { "up" } else { "down" }
   hand = if @is_left_hand { "L" } else { "R" }
   via = if @mentions().is_empty() {
     ""
@@ -131,11 +196,11 @@ fn Outing.line(self) -> Text {
     "via " + @mentions().map(mark => "{mark}").join(" ")
   }
 
-  "{date} {@start} {heading} {@steps}m {hand} {@bags} {via}"
+  "{@date()} {@start} {@heading()} {@steps}m {hand} {@bags} {via}"
 }
 
-test "a survey matches the model" (reaches: [Reach; 6], size: Mark, outings: List<Outing>) {
-  world = World { reaches: copy reaches[..max(size, 1)] }
+test "a survey matches the model" (reaches: [Reach; 6], size: ReachCount, outings: List<Outing>) {
+  world = World { reaches: copy reaches[..size] }
   network = river_map.read(world.map_text())
   survey =
     Survey.of(network, shorthand.read(outings.map(outing => outing.line()).join("\n")), today)
@@ -144,7 +209,7 @@ test "a survey matches the model" (reaches: [Reach; 6], size: Mark, outings: Lis
 
   for top in 1..=world.reaches.size {
     landmark = network.find("{top}") else panic("it's on the map")
-    stretch = network.landmarks[landmark].outflow else panic("only 0 is a mouth")
+    stretch = network.landmarks[landmark].outflow else panic("it isn't a mouth")
     for bank in Bank.all {
       cells = visited.filter(cell => cell.top == top and cell.is_left == (bank == :left))
       expect survey.covered_metres(network, stretch, bank) == Set.of(cells).size
@@ -160,6 +225,7 @@ test "a survey matches the model" (reaches: [Reach; 6], size: Mark, outings: Lis
         else 0
       exact = Int(outing.bags) * world.walked(outing).count(cell => cell.top == top)
       expect exact / outing.steps <= share <= exact.ceil_div(outing.steps)
+      expect share == (world.shares(outing).get(top) else 0)
       bags += share
     }
 
@@ -172,9 +238,8 @@ test "a survey matches the model" (reaches: [Reach; 6], size: Mark, outings: Lis
   all_rivers = rivers.list(network)
   for (days, cells) in [(1, recent), (3, visited)] {
     gaps = overdue.longest_gaps(all_rivers, survey, date => overdue.is_recent(date, today, days))
-    expect gaps
-        .map(gap => (all_rivers[gap.river].name, gap.bank == :left, gap.span.from, gap.span.to))
-        .sorted()
-      == world.gaps(cells)
+    expect gaps.map(
+      gap => (all_rivers[gap.river].name, gap.bank == :left, gap.span.from, gap.span.to)
+    ) == world.gaps(cells).map(gap => ("R{gap.river}", gap.is_left, gap.from, gap.to))
   }
 }
