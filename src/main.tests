@@ -1,6 +1,7 @@
 // These tests run the real main, and the real Python reader, on a simulated machine.
 import glue
 import server/scenarios { CommandResult, move_clock, run_command, start_command, write_file }
+import ./model { Outing, Reach, ReachCount, World }
 import ./sample
 
 fn with_log(log: Str, time_zone: Str = "UTC", scene: fn()) {
@@ -280,5 +281,30 @@ test "--walks shows where each walk went" with scenarios {
          2  Alder  right  fork             250 m above mill     1
 
       """)
+  })
+}
+
+type Days = Int where 0 <= it <= 3
+type Top = Int where 1 <= it <= 20
+
+test "the whole report and its exit code match the model" (
+  reaches: [Reach; 6],
+  size: ReachCount,
+  log: List<Outing?>,
+  days: Days,
+  top: Top,
+  lists_walks: Bool,
+) with scenarios {
+  world = World { reaches: copy reaches[..size] }
+  expected = world.report(log, days, top, lists_walks)
+  lines = log.map(line => line?.line() else "2027-01-09 0 up 1m both 7")
+  with_log(lines.join("\n"), () => {
+    write_file("map", world.map_text())
+    walks = if lists_walks { "--walks" } else { "" }
+    run = run_command("report map log --today {sample.today} --days {days} --top {top} {walks}")
+    expect run.stdout.lines().map(line => line.words().list().join(" "))
+      == expected.lines().map(line => "{line}")
+    expect run.exit_code == if expected.contains("Needs attention") { 1 } else { 0 }
+    expect run.stderr == ""
   })
 }

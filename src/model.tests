@@ -1,5 +1,5 @@
-// Compares a survey with a slow model that steps along the bank a metre at a time, on small
-// generated rivers. The model uses none of the program's code.
+// A slow model that steps along the bank a metre at a time, on small generated rivers. It uses none
+// of the program's code. A survey is compared with it here, and whole reports in main.tests.
 import time
 import ./overdue
 import ./placement { Bank }
@@ -14,13 +14,13 @@ type Short = Int where 1 <= it <= 3
 
 // Landmarks 0 and -1 are mouths. Landmark n is the top of reach n - 1, which drains to an earlier
 // one. The map's rows are sorted by `row`.
-data Reach { drains_to: Mark, metres: Short, has_new_name: Bool, row: Short }
+pub data Reach { drains_to: Mark, metres: Short, has_new_name: Bool, row: Short }
 
-type ReachCount = Int where 1 <= it <= 6
+pub type ReachCount = Int where 1 <= it <= 6
 type Age = Int where -1 <= it <= 3
 type Steps = Int where 1 <= it <= 9
 
-data Outing {
+pub data Outing {
   age: Age,
   start: Mark,
   is_up: Bool,
@@ -41,7 +41,7 @@ fn Outing.heading(self) -> Str {
 // One metre of one bank: the landmark above it, and how far it is from the one below.
 data Cell { top: Int, metre: Int, is_left: Bool }
 
-data World { reaches: List<Reach> }
+pub data World { reaches: List<Reach> }
 
 fn World.below(self, top: Int) -> Int { (@reaches[top - 1].drains_to + 1) % (top + 1) - 1 }
 fn World.metres(self, top: Int) -> Int { @reaches[top - 1].metres }
@@ -179,7 +179,7 @@ fn World.gaps(self, visited: [Cell]) -> List<Length> {
   found.sorted_by(gap => gap.from - gap.to)
 }
 
-fn World.map_text(self) -> Text {
+pub fn World.map_text(self) -> Text {
   var text = "river,from,to,metres\n"
   for top in @tops() {
     text.add("R{@river(top)},{top},{@below(top)},{@metres(top)}\n")
@@ -188,7 +188,7 @@ fn World.map_text(self) -> Text {
   text
 }
 
-fn Outing.line(self) -> Text {
+pub fn Outing.line(self) -> Text {
   hand = if @is_left_hand { "L" } else { "R" }
   via = if @mentions().is_empty() {
     ""
@@ -197,6 +197,102 @@ fn Outing.line(self) -> Text {
   }
 
   "{@date()} {@start} {@heading()} {@steps}m {hand} {@bags} {via}"
+}
+
+fn World.spot(self, top: Int, metre: Int) -> Text {
+  if metre == 0 { return "{@below(top)}" }
+  if metre == @metres(top) { "{top}" } else { "{metre} m above {@below(top)}" }
+}
+
+fn side(is_left: Bool) -> Str {
+  if is_left { "left" } else { "right" }
+}
+
+fn counted(count: Int, noun: Str) -> Text { "{count} {noun}{if count == 1 { "" } else { "s" }}" }
+
+fn World.visited(self, outings: [Outing]) -> List<Cell> {
+  Set.of(outings.flat_map(outing => @walked(outing))).keys()
+}
+
+fn World.bags(self, outings: [Outing], top: Int) -> Int {
+  outings.sum(outing => @shares(outing).get(top) else 0)
+}
+
+fn World.stretch_table(self, outings: [Outing]) -> Text {
+  var text = "Bags per stretch (left and right are looking downstream)\n"
+  text.add("river from to length left covered right covered bags\n")
+  for river in @rivers() {
+    for top in reverse @course(river) {
+      cells = @visited(outings).filter(cell => cell.top == top)
+      left = cells.count(cell => cell.is_left)
+      text.add("R{river} {top} {@below(top)} {@metres(top)} m {left} m {cells.size - left} m ")
+      text.add("{@bags(outings, top).with_commas()}\n")
+    }
+  }
+
+  text
+}
+
+fn World.gap_table(self, title: Str, outings: [Outing], rows: Int) -> Text {
+  gaps = @gaps(@visited(outings))
+  if gaps.is_empty() { return "{title}: none\n" }
+  total = gaps.sum(gap => gap.to - gap.from)
+  var text = "{title}: {total} m, longest {min(rows, gaps.size)} of {gaps.size}\n"
+  text.add("length river bank from to\n")
+  for gap in gaps.first_items(rows) {
+    cells = @course(gap.river).flat_map(top => List.filled_by(@metres(top), metre => (top, metre)))
+    (highest, lowest) = (cells[gap.to - 1], cells[gap.from])
+    text.add("{gap.to - gap.from} m R{gap.river} {side(gap.is_left)} ")
+    text.add("{@spot(highest.0, highest.1 + 1)} {@spot(lowest.0, lowest.1)}\n")
+  }
+
+  text
+}
+
+// The report, with one space between words. A none in `log` is a line that can't be read.
+pub fn World.report(self, log: [Outing?], days: Int, rows: Int, lists_walks: Bool) -> Text {
+  var placed = "", problems = ""
+  for at, line in log {
+    outing = line else {
+      problems.add("line {at + 1} unreadable, so no bags are counted: expected L or R\n")
+      continue
+    }
+
+    cells = @walked(outing)
+    shares = @shares(outing)
+    for top in reverse shares.keys().filter(top => top > 0) {
+      metres = cells.filter(cell => cell.top == top).map(cell => cell.metre).sorted()
+      placed.add("{at + 1} R{@river(top)} {side(cells[0].is_left)} ")
+      placed.add(
+        "{@spot(top, metres[metres.size - 1] + 1)} {@spot(top, metres[0])} {shares[top]}\n"
+      )
+    }
+
+    if cells.size < outing.steps {
+      problems.add("line {at + 1} {outing.steps - cells.size} m and {counted(shares[0], "bag")} ")
+      problems.add("unplaced: {@ahead(outing).1}\n")
+    }
+  }
+
+  outings = log.filter_map(line => line)
+  recent = outings.filter(outing => outing.age <= days)
+  bags = outings.sum(outing => Int(outing.bags))
+  var text = """
+    Cleanups up to {today}
+    Walks: {outings.size}
+    Bags: {bags.with_commas()}, with {@bags(outings, 0).with_commas()} unplaced
+    Bank covered: {@visited(outings).size} m of {2 * @tops().sum(top => @metres(top))} m
+
+    {@stretch_table(outings)}
+    {@gap_table("Overdue after {counted(days, "day")}", recent, rows)}
+    {@gap_table("Never visited", outings, rows)}
+    """
+  if lists_walks {
+    text.add("\nWhere each walk was placed\nline river bank from to bags\n{placed}")
+  }
+
+  if not problems.is_empty() { text.add("\nNeeds attention\n{problems}") }
+  text
 }
 
 test "a survey matches the model" (reaches: [Reach; 6], size: ReachCount, outings: List<Outing>) {
