@@ -32,6 +32,26 @@ test "a disagreement stops the run" with scenarios {
   })
 }
 
+test "the readers have to agree on every part of an entry" with scenarios {
+  walk = "2027-01-03 mill up 300m L 4 via weir"
+  (part, misread) = each(
+    ("03", "04"),
+    ("mill", "Mill"),
+    ("up", "down"),
+    ("300m", "301m"),
+    ("L", "R"),
+    ("4", "5"),
+    ("weir", "pool"),
+  )
+  entry = shorthand.read(walk.replace(part, misread))[0].entry() else panic("it's readable")
+  with_log(walk, () => {
+    OldReader.read.answer_next([old_reader.OldLine { number: 1, entry }])
+    run = run_command("report map log")
+    expect run.exit_code == 3 and run.stdout == ""
+    expect run.stderr.contains("the new one reads '2027-01-03 mill up 300m left 4 via weir'")
+  })
+}
+
 type BrokenReader {}
 
 BrokenReader is OldReader {
@@ -58,7 +78,7 @@ test "a log that's missing or isn't text is refused" with scenarios {
 
 test "lost output is a failure" with scenarios {
   with_log("", () => {
-    process = start_command("compare log")
+    process = start_command(each("compare log", "report map log"))
     process.close_output()
     expect process.wait_for_exit(1m) == 4
   })
@@ -131,6 +151,20 @@ test "each line that needs attention says why, in order" with scenarios {
       line 4  5 m and 3 bags unplaced: weir isn't downstream of mill
       line 5  200 m and 2 bags unplaced: the map ends at quay
       line 6  5 m and 5 bags unplaced: its landmarks are on different branches at fork
+
+      """)
+  })
+}
+
+test "notes and blank lines count toward a line's number" with scenarios {
+  with_log("# January\n\n2027-01-03 mill down 400m L 4\n\noops", () => {
+    expect run_command("report map log --today 2027-01-09 --walks").stdout.ends_with("""
+      line  river  bank  from  to    bags
+         3  Alder  left  mill  quay     2
+
+      Needs attention
+      line 3  200 m and 2 bags unplaced: the map ends at quay
+      line 5  unreadable, so no bags are counted: expected DATE START up|down DISTANCE L|R BAGS
 
       """)
   })

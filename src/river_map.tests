@@ -24,3 +24,68 @@ test "a bad cell is refused" {
   row = each("A,x,y,0", "A,x,y,1.5", "A,old mill,y,1", "A,x,y#2,1", "A,,y,1", " ,x,y,1", "A,x,y")
   expect read_rows(row) fails :malformed(_)
 }
+
+test "each refusal says what to mend" {
+  (rows, message) = each(
+    ("", "there are no stretches"),
+    ("A,x,x,1", "the river below x runs in a circle"),
+    ("A,f,m,1\nA,x,f,1\nA,y,f,1", "two branches at f are both called A"),
+  )
+  expect read_rows(rows) fails error and error.message() == message
+}
+
+type Letter = Int where 0 <= it <= 5
+
+// A name, which may be written in either case.
+data Name { letter: Letter, is_capital: Bool }
+
+fn Name.text(self) -> Text { "{Char(u8(@letter) + if @is_capital { 'A' } else { 'a' })}" }
+
+data Link { river: Name, from: Name, to: Name, metres: Distance }
+
+fn is_branching_river(links: [Link]) -> Bool {
+  for link in links {
+    if links.count(other => other.from.letter == link.from.letter) > 1 { return false }
+    main_branches = links.count(
+      other => other.to.letter == link.from.letter and other.river.letter == link.river.letter
+    )
+    if main_branches > 1 { return false }
+
+    // Water that's still flowing after as many stretches as there are is in a circle.
+    var at: Letter? = link.to.letter
+    for _ in links {
+      at = links.first_where(next => next.from.letter == at)?.to.letter
+    }
+
+    if at is not none { return false }
+  }
+
+  not links.is_empty()
+}
+
+test "a map is accepted just if it's a branching river, and then has exactly its rows" (
+  drawn: List<Link>,
+) {
+  // Few long lists are rivers, so each link is tried on top of those that were accepted before it.
+  var links = List<Link>()
+  for link in drawn {
+    links.push(link)
+    rows = links.map(row => "{row.river.text()},{row.from.text()},{row.to.text()},{row.metres}")
+    if not is_branching_river(links) {
+      expect read_rows(rows.join("\n")) fails _
+      _ = links.pop()
+      continue
+    }
+
+    network = read_rows(rows.join("\n"))
+    loaded = network.stretches.map(stretch => {
+      (top, bottom) = (network.landmarks[stretch.top], network.landmarks[stretch.bottom])
+      "{stretch.river},{top.name},{bottom.name},{stretch.metres}".lower_ascii()
+    })
+
+    expect loaded.sorted() == rows.map(row => row.lower_ascii()).sorted()
+    for id: LandmarkId, landmark in network.landmarks {
+      expect network.find(landmark.name.upper_ascii()) == id
+    }
+  }
+}
