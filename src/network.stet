@@ -34,6 +34,14 @@ pub type Network {
       Int(inflow) < @stretches.size and @stretches[inflow].bottom == id
     }
   }
+
+  // No stretch is listed twice, which would make a fork where there's none.
+  claim every landmark in @landmarks {
+    every i in 0..landmark.inflows.size {
+      every j in 0..i { landmark.inflows[j] < landmark.inflows[i] }
+    }
+  }
+
   claim every _, id in @by_name { Int(id) < @landmarks.size }
 
 pub fn Network.new() -> Network { Network {} }

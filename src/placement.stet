@@ -1,8 +1,12 @@
 // Turns an entry's words into a bank and a route, or says what's wrong with them.
 import time
-import ./network { LandmarkId, Network }
-import ./routes { Piece, Stop, below, has_evidence, is_on_map, landmark_reached, length_of }
+import ./network { LandmarkId, Network, flows_to }
+import ./routes {
+  Piece, Stop, below, climbs_from, end_of_climb, has_evidence, is_impasse, is_on_map,
+  landmark_reached, leads_back_down, length_of,
+}
 import ./shorthand { Entry, Hand, Heading }
+import ./spans { Span }
 
 // As on any river, the banks are named looking downstream.
 pub type Bank = left | right
@@ -23,10 +27,28 @@ fn find_landmark(network: Network, name: Str) -> LandmarkId {
   network.find(name) else fail Snag.unknown_landmark(name)
 }
 
+// Every landmark that the entry mentions is on the map, and is at `start` or ahead of it.
+spec fn mentions_are_ahead(network: Network, entry: Entry, start: LandmarkId) -> Bool {
+  every name in entry.via {
+    network.find(name) is some(landmark) and match entry.heading {
+      :up => flows_to(network, landmark, start)
+      :down => flows_to(network, start, landmark)
+    }
+  }
+}
+
+// The entry contradicts neither the calendar nor the map.
+pub spec fn is_plausible(network: Network, entry: Entry, today: time.Date) -> Bool {
+  entry.date <= today
+    and network.find(entry.start) is some(start)
+    and mentions_are_ahead(network, entry, start)
+}
+
 // A landmark that isn't ahead of the walker means that something in the entry is wrong. It may be
 // the start or the heading, so none of the walk can be trusted.
 fn landmarks_ahead(network: Network, entry: Entry, start: LandmarkId) -> List<LandmarkId> {
   claim if succeeds { result == mentioned(network, entry.via) }
+  claim succeeds == mentions_are_ahead(network, entry, start)
 
   var ahead = List<LandmarkId>()
   for name in entry.via {
@@ -53,6 +75,8 @@ fn look_up(network: Network, entry: Entry, today: time.Date) -> (LandmarkId, Lis
     network.find(entry.start) == result.0 and result.1 == mentioned(network, entry.via)
   }
 
+  claim succeeds == is_plausible(network, entry, today)
+
   // A mistyped year would otherwise keep its bank from ever being overdue.
   if entry.date > today { fail Snag.in_future }
   start = find_landmark(network, entry.start)
@@ -61,6 +85,7 @@ fn look_up(network: Network, entry: Entry, today: time.Date) -> (LandmarkId, Lis
 
 pub fn place(network: Network, entry: Entry, today: time.Date) -> Placement {
   claim result.bank == bank_of(entry.heading, entry.hand)
+  claim (result.bank is :left) == ((entry.hand is :left) == (entry.heading is :down))
   claim every piece in result.pieces { is_on_map(network, piece) }
 
   // No part of a walk is dropped without a reason, and none is added.
@@ -81,6 +106,20 @@ pub fn place(network: Network, entry: Entry, today: time.Date) -> Placement {
   claim if entry.heading is :down and not result.pieces.is_empty() {
     network.find(entry.start) is some(start)
       and result.pieces == below(network, start, entry.metres)
+  }
+
+  // A plausible walk is followed from its own start for as far as it can be, and no other is.
+  claim if not is_plausible(network, entry, today) { result.pieces.is_empty() }
+  claim if is_plausible(network, entry, today) and network.find(entry.start) is some(start) {
+    match entry.heading {
+      :down => result.pieces == below(network, start, entry.metres)
+      :up => climbs_from(network, start, result.pieces)
+        and leads_back_down(network, result.pieces)
+        and if result.snag is not none {
+          end_of_climb(network, start, result.pieces) is some(end)
+            and is_impasse(network, end, mentioned(network, entry.via))
+        }
+    }
   }
 
   bank = bank_of(entry.heading, entry.hand)
@@ -110,5 +149,23 @@ pub proof fn opposite_walks_match(network: Network, there: Entry, back: Entry, t
       and not down.pieces.is_empty()
       and landmark_reached(network, up.pieces) == network.find(back.start) {
     up.pieces == down.pieces
+  }
+}
+
+// Someone who turns back between two landmarks is placed just where someone who comes down to their
+// start from the upper landmark is, but for the part of that last stretch that they didn't reach.
+pub proof fn short_walks_match(network: Network, there: Entry, back: Entry, today: time.Date) {
+  require there.heading is :up, back.heading is :down
+
+  spec up = place(network, there, today).pieces
+  spec down = place(network, back, today).pieces
+
+  claim if up.last() is some(last)
+      and network.stretches.get(Int(last.stretch)) is some(stretch)
+      and is_plausible(network, back, today)
+      and network.find(back.start) == stretch.top
+      and back.metres == length_of(up) + stretch.metres - last.span.to {
+    last.span.from == 0
+      and down == up[..up.size - 1] + [Piece { ..last, span: Span { from: 0, to: stretch.metres } }]
   }
 }

@@ -32,3 +32,15 @@ test "the certain part of a walk is placed, up to the fork" {
   expect placement.pieces.map(piece => piece.span.metres()) == [300]
   expect placement.snag == :stopped(Stop { at: landmark("fork"), obstacle: :no_evidence })
 }
+
+test "a walk that turns back between landmarks lies on the walk down from the upper one" {
+  there = placed("quay up 550m L 3 via spring")
+  back = placed("pool down 600m R 3")
+  expect there.bank == back.bank and there.pieces[..2] == back.pieces[..2]
+  expect there.pieces[2..] == [Piece { ..back.pieces[2], span: Span { from: 0, to: 50 } }]
+}
+
+test "a walk may name its own start, which shows no branch" {
+  expect placed("mill down 10m L 1 via mill") == placed("mill down 10m L 1")
+  expect placed("fork up 10m L 1 via fork") == placed("fork up 10m L 1")
+}

@@ -54,12 +54,44 @@ pub spec fn landmark_reached(network: Network, pieces: [Piece]) -> LandmarkId? {
   if last.span.to == stretch.metres { stretch.top } else { none }
 }
 
+// Where a walk up these pieces has got to, if it walked the last one to its top.
+pub spec fn end_of_climb(network: Network, start: LandmarkId, pieces: [Piece]) -> LandmarkId? {
+  if pieces.is_empty() { start } else { landmark_reached(network, pieces) }
+}
+
+// The pieces go up from `start` without a break. Each begins at the landmark that the ones before
+// it reached, so only the last can end between landmarks.
+pub spec fn climbs_from(network: Network, start: LandmarkId, pieces: [Piece]) -> Bool {
+  every at, piece in pieces {
+    is_on_map(network, piece)
+      and piece.span.from == 0
+      and end_of_climb(network, start, pieces[..at]) == network.stretches[piece.stretch].bottom
+  }
+}
+
+// The pieces before the last are the bank that lies below the last one's stretch.
+pub spec fn leads_back_down(network: Network, pieces: [Piece]) -> Bool {
+  last = pieces.last() else return true
+  stretch = network.stretches.get(Int(last.stretch)) else return false
+  lower = pieces[..pieces.size - 1]
+  lower == below(network, stretch.bottom, length_of(lower))
+}
+
+// No stretch that arrives at the landmark may be taken.
+pub spec fn is_impasse(network: Network, at: LandmarkId, via: [LandmarkId]) -> Bool {
+  every branch: StretchId, stretch in network.stretches {
+    if stretch.bottom == at { not has_evidence(network, branch, via) }
+  }
+}
+
 // A branch's name, its size and whether the distance would fit are not evidence.
 fn choose_branch(network: Network, at: LandmarkId, via: [LandmarkId]) -> StretchId {
   require Int(at) < network.landmarks.size
   claim if succeeds {
     network.landmarks[at].inflows.has(result) and has_evidence(network, result, via)
   }
+
+  claim if fails { is_impasse(network, at, via) }
 
   branches = network.landmarks[at].inflows
   if branches.is_empty() { fail Obstacle.end_of_map }
@@ -86,8 +118,18 @@ pub fn upstream(network: Network, start: LandmarkId, metres: Distance, via: [Lan
     result.pieces == below(network, end, length_of(result.pieces))
   }
 
+  claim climbs_from(network, start, result.pieces)
+  claim leads_back_down(network, result.pieces)
+
+  // It's only cut short where there's no way on that the evidence allows.
+  claim if result.stop is some(stop) {
+    end_of_climb(network, start, result.pieces) == stop.at and is_impasse(network, stop.at, via)
+  }
+
   var pieces = List<Piece>(), at = start, remaining: Int = metres
   while remaining > 0 {
+    invariant climbs_from(network, start, pieces) and leads_back_down(network, pieces)
+    invariant if remaining > 0 { end_of_climb(network, start, pieces) == at }
     invariant length_of(pieces) + remaining == metres and remaining <= metres
     invariant if remaining > 0 or landmark_reached(network, pieces) is not none {
       pieces == below(network, at, metres - remaining)
