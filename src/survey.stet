@@ -16,7 +16,41 @@ pub data Shares { placed: List<Int>, unplaced: Int }
 pub data Walk { line_number: Int, entry: Entry, placement: Placement, shares: Shares }
 
 // `tallies` has an item for each of the network's stretches.
-pub data Survey { tallies: List<Tally>, walks: List<Walk> }
+pub type Survey { pub readonly tallies: List<Tally>, pub readonly walks: List<Walk> }
+  // A stretch's visits are exactly the parts of walks that were placed on it.
+  claim every stretch, tally in @tallies {
+    every visit: Visit {
+      tally.visits.has(visit) == any walk in @walks { walk.made(visit, stretch) }
+    }
+  }
+
+  // Its bags are those that the walks' shares give it.
+  claim every stretch, tally in @tallies { tally.bags == @walks.sum(walk => walk.bags_on(stretch)) }
+
+spec fn Walk.made(self, visit: Visit, stretch: Int) -> Bool {
+  visit.bank == @placement.bank and visit.date == @entry.date and any piece in @placement.pieces {
+    Int(piece.stretch) == stretch and piece.span == visit.span
+  }
+}
+
+spec fn Walk.bags_on(self, stretch: Int) -> Int {
+  share_of(stretch, @placement.pieces, @shares.placed)
+}
+
+spec fn share_of(stretch: Int, pieces: [Piece], shares: [Int]) -> Int {
+  last = pieces.last() else return 0
+  share_of(stretch, pieces[..pieces.size - 1], shares)
+    + if Int(last.stretch) == stretch { shares.get(pieces.size - 1) else 0 } else { 0 }
+}
+
+// Each piece's share is within one bag of its part of the distance.
+spec fn is_shared_by_distance(entry: Entry, pieces: [Piece], shares: Shares) -> Bool {
+  shares.placed.size == pieces.size and every at, piece in pieces {
+    -entry.metres
+      < shares.placed[at] * entry.metres - entry.bags * (piece.span.to - piece.span.from)
+      < entry.metres
+  }
+}
 
 // Shares whole bags by distance. The pieces are in the same order whichever way they were walked,
 // so an odd bag lands on the same stretch too.
@@ -25,6 +59,7 @@ fn share_bags(entry: Entry, pieces: [Piece]) -> Shares {
   claim result.placed.size == pieces.size and result.placed.sum() + result.unplaced == entry.bags
   claim result.unplaced >= 0 and every bags in result.placed { bags >= 0 }
   claim if length_of(pieces) == entry.metres { result.unplaced == 0 }
+  claim is_shared_by_distance(entry, pieces, result)
 
   lengths = pieces.map(piece => piece.span.metres())
   var placed = decimal.split_by_weights(entry.bags, lengths + [entry.metres - lengths.sum()])
@@ -40,8 +75,28 @@ spec fn Survey.bags(self) -> Int {
 fn Survey.add(edit self, take walk: Walk) {
   proved require walk.shares.placed.size == walk.placement.pieces.size
   claim @bags() == (old self).bags() + (old walk).shares.placed.sum() + (old walk).shares.unplaced
+  claim @walks == (old @walks) + [old walk] and @tallies.size == (old @tallies).size
 
   for at, piece in walk.placement.pieces {
+    invariant @tallies.size == (old @tallies).size
+    invariant every stretch, tally in @tallies {
+      tally.bags
+        == (old @tallies)[stretch].bags
+          + share_of(stretch, walk.placement.pieces[..at], walk.shares.placed)
+    }
+
+    invariant every stretch, tally in @tallies {
+      every visit: Visit {
+        tally.visits.has(visit)
+          == ((old @tallies)[stretch].visits.has(visit)
+            or (visit.bank == walk.placement.bank
+              and visit.date == walk.entry.date
+              and any done in walk.placement.pieces[..at] {
+                Int(done.stretch) == stretch and done.span == visit.span
+              }))
+      }
+    }
+
     edit tally = @tallies[Int(piece.stretch)]
     tally.bags += walk.shares.placed[at]
     tally.visits.push(Visit { bank: walk.placement.bank, span: piece.span, date: walk.entry.date })
@@ -49,6 +104,8 @@ fn Survey.add(edit self, take walk: Walk) {
 
   @walks.push(walk)
 }
+
+pub spec fn Walk.line(self) -> Line { Line { number: @line_number, reading: :entry(@entry) } }
 
 spec fn bags_on(line: Line) -> Int {
   if line.reading is :entry(entry) { entry.bags } else { 0 }
@@ -58,9 +115,24 @@ pub fn Survey.of(network: Network, lines: [Line], today: time.Date) -> Survey {
   // Every bag counts exactly once.
   claim result.bags() == lines.sum(line => bags_on(line))
 
+  // There's a walk for each readable line, placed on this map.
+  claim result.tallies.size == network.stretches.size
+  claim result.walks.map(walk => walk.line()) == lines.filter(line => line.reading is :entry(_))
+  claim every walk in result.walks {
+    walk.placement == place(network, walk.entry, today)
+      and is_shared_by_distance(walk.entry, walk.placement.pieces, walk.shares)
+  }
+
   var survey = Survey { tallies: List.filled(network.stretches.size, Tally {}), walks: [] }
   for at, line in lines {
     invariant survey.bags() == lines[..at].sum(done => bags_on(done))
+    invariant survey.tallies.size == network.stretches.size
+    invariant survey.walks.map(walk => walk.line())
+      == lines[..at].filter(done => done.reading is :entry(_))
+    invariant every walk in survey.walks {
+      walk.placement == place(network, walk.entry, today)
+        and is_shared_by_distance(walk.entry, walk.placement.pieces, walk.shares)
+    }
 
     :entry(entry) = line.reading else continue
     placement = place(network, entry, today)
@@ -73,7 +145,54 @@ pub fn Survey.of(network: Network, lines: [Line], today: time.Date) -> Survey {
 
 pub fn Survey.tally(self, stretch: StretchId) -> read Tally { @tallies[Int(stretch)] }
 
+// Whether the walk was placed on that metre of that bank.
+pub spec fn Walk.covers(self, stretch: StretchId, bank: Bank, metre: Int) -> Bool {
+  @placement.bank == bank and any piece in @placement.pieces {
+    piece.stretch == stretch and piece.span.from <= metre < piece.span.to
+  }
+}
+
+// A tally has a visit to a metre of bank, on a date that `counts`, just if a walk was there then.
+pub proof fn tally_matches_walks(
+  survey: Survey,
+  stretch: StretchId,
+  bank: Bank,
+  metre: Int,
+  counts: fn(time.Date) -> Bool,
+) {
+  require Int(stretch) < survey.tallies.size
+  claim (any visit in survey.tallies[Int(stretch)].visits {
+    visit.bank == bank and counts(visit.date) and visit.span.from <= metre < visit.span.to
+  })
+    == any walk in survey.walks {
+      counts(walk.entry.date) and walk.covers(stretch, bank, metre)
+    }
+
+  prove every walk in survey.walks {
+    every piece in walk.placement.pieces {
+      if piece.stretch == stretch {
+        survey.tallies[Int(stretch)].visits.has(Visit {
+          bank: walk.placement.bank,
+          span: piece.span,
+          date: walk.entry.date,
+        })
+      }
+    }
+  }
+}
+
 pub fn Survey.covered_metres(self, network: Network, stretch: StretchId, bank: Bank) -> Int {
+  // Each metre that anyone walked counts once.
+  claim result
+    == range_list(0, network.stretches[stretch].metres)
+      .count(metre => any walk in @walks { walk.covers(stretch, bank, metre) })
+
   walked = @tally(stretch).visits.filter(visit => visit.bank == bank).map(visit => visit.span)
+  prove every metre: Int {
+    spans.covers(walked, metre) == any walk in @walks { walk.covers(stretch, bank, metre) }
+  } by {
+    tally_matches_walks(self, stretch, bank, metre, _ => true)
+  }
+
   spans.covered_metres(walked, network.stretches[stretch].metres)
 }
