@@ -99,3 +99,22 @@ pub fn Network.is_at_or_above(self, upper: LandmarkId, lower: LandmarkId) -> Boo
 pub fn Stretch.is_same_river(self, other: Stretch) -> Bool {
   unicode.name_key(@river) == unicode.name_key(other.river)
 }
+
+// Whether `upper` flows straight into `lower`, under the same name.
+pub spec fn carries_on(network: Network, lower: StretchId, upper: StretchId) -> Bool {
+  network.stretches.get(Int(lower)) is some(below)
+    and network.stretches.get(Int(upper)) is some(above)
+    and above.bottom == below.top
+    and above.is_same_river(below)
+}
+
+// At each fork, at most one branch has the name of the river below.
+pub spec fn has_one_main_branch(network: Network) -> Bool {
+  every lower: StretchId, _ in network.stretches {
+    every one: StretchId, _ in network.stretches {
+      every other: StretchId, _ in network.stretches {
+        if carries_on(network, lower, one) and carries_on(network, lower, other) { one == other }
+      }
+    }
+  }
+}

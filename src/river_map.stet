@@ -4,7 +4,7 @@
 //     Alder,mill,quay,1200
 import csv
 import unicode { name_key }
-import ./network { LandmarkId, Network }
+import ./network { LandmarkId, Network, has_one_main_branch }
 import ./shorthand { Distance }
 
 // The log has no way to write a name with a space or a # in it.
@@ -35,6 +35,8 @@ pub fn MapError.message(self) -> Text {
 
 // Refuses a fork where nothing says which branch the river below carries on from.
 fn check_main_branches(network: Network) {
+  claim if succeeds { has_one_main_branch(network) }
+
   for stretch in network.stretches {
     top = network.landmarks[stretch.top]
     if top.inflows.count(id => network.stretches[id].is_same_river(stretch)) > 1 {
@@ -76,6 +78,8 @@ fn build(rows: [Row]) -> Network {
 }
 
 pub fn read(text: Str) -> Network {
+  claim if succeeds { has_one_main_branch(result) }
+
   rows = csv.decode<Row>(text, ',', csv.RecordOptions { trim_cells: true }) catch e {
     fail MapError.malformed("{e}")
   }
