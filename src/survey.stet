@@ -152,6 +152,17 @@ pub spec fn Walk.covers(self, stretch: StretchId, bank: Bank, metre: Int) -> Boo
   }
 }
 
+pub spec fn has_visit(
+  visits: [Visit],
+  bank: Bank,
+  metre: Int,
+  counts: fn(time.Date) -> Bool,
+) -> Bool {
+  any visit in visits {
+    visit.bank == bank and counts(visit.date) and visit.span.from <= metre < visit.span.to
+  }
+}
+
 // A tally has a visit to a metre of bank, on a date that `counts`, just if a walk was there then.
 pub proof fn tally_matches_walks(
   survey: Survey,
@@ -161,9 +172,7 @@ pub proof fn tally_matches_walks(
   counts: fn(time.Date) -> Bool,
 ) {
   require Int(stretch) < survey.tallies.size
-  claim (any visit in survey.tallies[Int(stretch)].visits {
-    visit.bank == bank and counts(visit.date) and visit.span.from <= metre < visit.span.to
-  })
+  claim has_visit(survey.tallies[Int(stretch)].visits, bank, metre, counts)
     == any walk in survey.walks {
       counts(walk.entry.date) and walk.covers(stretch, bank, metre)
     }
