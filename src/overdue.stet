@@ -23,9 +23,7 @@ pub spec fn was_walked(
   counts: fn(time.Date) -> Bool,
 ) -> Bool {
   any section in sections {
-    any walk in survey.walks {
-      counts(walk.entry.date) and walk.covers(section.stretch, bank, position - section.start)
-    }
+    survey.has_walk(section.stretch, bank, position - section.start, counts)
   }
 }
 
@@ -49,7 +47,7 @@ spec fn is_in_map_order(gaps: [Gap]) -> Bool {
 }
 
 // The gaps on this bank of the river at `at` are exactly the metres that weren't walked.
-spec fn lists_bank(
+pub spec fn lists_bank(
   gaps: [Gap],
   at: Int,
   river: River,

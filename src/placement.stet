@@ -1,6 +1,6 @@
 // Turns an entry's words into a bank and a route, or says what's wrong with them.
 import time
-import ./network { LandmarkId, Network, flows_to }
+import ./network { LandmarkId, Network, StretchId, flows_to }
 import ./routes {
   Piece, Stop, below, climbs_from, end_of_climb, has_evidence, is_impasse, is_on_map,
   landmark_reached, leads_back_down, length_of,
@@ -22,6 +22,13 @@ table bank_of(heading: Heading, hand: Hand) -> Bank {
 pub type Snag = in_future | unknown_landmark(Text) | off_route(Text) | stopped(Stop)
 
 pub data Placement { bank: Bank, pieces: List<Piece>, snag: Snag? }
+
+// Whether the walk was placed on that metre of that bank.
+pub spec fn Placement.covers(self, stretch: StretchId, bank: Bank, metre: Int) -> Bool {
+  @bank == bank and any piece in @pieces {
+    piece.stretch == stretch and piece.span.from <= metre < piece.span.to
+  }
+}
 
 fn find_landmark(network: Network, name: Str) -> LandmarkId {
   network.find(name) else fail Snag.unknown_landmark(name)

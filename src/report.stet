@@ -1,6 +1,7 @@
 // Writes a survey out for people to read.
 import time
 import unicode
+import ./findings { Findings }
 import ./network { Network, StretchId }
 import ./overdue { Gap }
 import ./placement { Bank, Snag }
@@ -145,20 +146,14 @@ fn problem_rows(network: Network, lines: [Line], survey: Survey) -> List<List<Te
 }
 
 pub fn Report.of(network: Network, lines: [Line], settings: Settings) -> Report {
-  survey = Survey.of(network, lines, settings.today)
-  all_rivers = rivers.list(network)
+  Findings { survey, rivers: all_rivers, late, unvisited } =
+    Findings.of(network, lines, settings.today, settings.days)
   var sections = List<Text>()
   sections.push(summary(network, survey, settings.today))
   sections.push(stretch_table(network, all_rivers, survey))
 
-  late = overdue.longest_gaps(
-    all_rivers,
-    survey,
-    date => overdue.is_recent(date, settings.today, settings.days),
-  )
   late_title = "Overdue after {settings.days.with_noun("day", "days")}"
   sections.push(gap_table(late_title, network, all_rivers, late, settings.top))
-  unvisited = overdue.longest_gaps(all_rivers, survey, _ => true)
   sections.push(gap_table("Never visited", network, all_rivers, unvisited, settings.top))
   if settings.lists_walks { sections.push(walk_table(network, survey)) }
 

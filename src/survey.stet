@@ -3,7 +3,7 @@ import decimal
 import time
 import ./network { Network, StretchId }
 import ./placement { Bank, Placement, place }
-import ./routes { Piece, length_of }
+import ./routes { Piece, is_on_map, length_of }
 import ./shorthand { Entry, Line }
 import ./spans { Span }
 
@@ -111,12 +111,31 @@ spec fn bags_on(line: Line) -> Int {
   if line.reading is :entry(entry) { entry.bags } else { 0 }
 }
 
+pub spec fn Survey.is_on_map(self, network: Network) -> Bool {
+  every walk in @walks {
+    every piece in walk.placement.pieces { is_on_map(network, piece) }
+  }
+}
+
+// Whether any walk was on that metre of that bank, on a date that `counts`.
+pub spec fn Survey.has_walk(
+  self,
+  stretch: StretchId,
+  bank: Bank,
+  metre: Int,
+  counts: fn(time.Date) -> Bool,
+) -> Bool {
+  any walk in @walks {
+    counts(walk.entry.date) and walk.placement.covers(stretch, bank, metre)
+  }
+}
+
 pub fn Survey.of(network: Network, lines: [Line], today: time.Date) -> Survey {
   // Every bag counts exactly once.
   claim result.bags() == lines.sum(line => bags_on(line))
 
   // There's a walk for each readable line, placed on this map.
-  claim result.tallies.size == network.stretches.size
+  claim result.tallies.size == network.stretches.size and result.is_on_map(network)
   claim result.walks.map(walk => walk.line()) == lines.filter(line => line.reading is :entry(_))
   claim every walk in result.walks {
     walk.placement == place(network, walk.entry, today)
@@ -126,7 +145,7 @@ pub fn Survey.of(network: Network, lines: [Line], today: time.Date) -> Survey {
   var survey = Survey { tallies: List.filled(network.stretches.size, Tally {}), walks: [] }
   for at, line in lines {
     invariant survey.bags() == lines[..at].sum(done => bags_on(done))
-    invariant survey.tallies.size == network.stretches.size
+    invariant survey.tallies.size == network.stretches.size and survey.is_on_map(network)
     invariant survey.walks.map(walk => walk.line())
       == lines[..at].filter(done => done.reading is :entry(_))
     invariant every walk in survey.walks {
@@ -144,13 +163,6 @@ pub fn Survey.of(network: Network, lines: [Line], today: time.Date) -> Survey {
 }
 
 pub fn Survey.tally(self, stretch: StretchId) -> read Tally { @tallies[Int(stretch)] }
-
-// Whether the walk was placed on that metre of that bank.
-pub spec fn Walk.covers(self, stretch: StretchId, bank: Bank, metre: Int) -> Bool {
-  @placement.bank == bank and any piece in @placement.pieces {
-    piece.stretch == stretch and piece.span.from <= metre < piece.span.to
-  }
-}
 
 pub spec fn has_visit(
   visits: [Visit],
@@ -173,9 +185,7 @@ pub proof fn tally_matches_walks(
 ) {
   require Int(stretch) < survey.tallies.size
   claim has_visit(survey.tallies[Int(stretch)].visits, bank, metre, counts)
-    == any walk in survey.walks {
-      counts(walk.entry.date) and walk.covers(stretch, bank, metre)
-    }
+    == survey.has_walk(stretch, bank, metre, counts)
 
   prove every walk in survey.walks {
     every piece in walk.placement.pieces {
@@ -194,11 +204,12 @@ pub fn Survey.covered_metres(self, network: Network, stretch: StretchId, bank: B
   // Each metre that anyone walked counts once.
   claim result
     == range_list(0, network.stretches[stretch].metres)
-      .count(metre => any walk in @walks { walk.covers(stretch, bank, metre) })
+      .count(metre => any walk in @walks { walk.placement.covers(stretch, bank, metre) })
 
   walked = @tally(stretch).visits.filter(visit => visit.bank == bank).map(visit => visit.span)
   prove every metre: Int {
-    spans.covers(walked, metre) == any walk in @walks { walk.covers(stretch, bank, metre) }
+    spans.covers(walked, metre)
+      == any walk in @walks { walk.placement.covers(stretch, bank, metre) }
   } by {
     tally_matches_walks(self, stretch, bank, metre, _ => true)
   }
