@@ -44,6 +44,15 @@ fn print(text: Str) {
 
 // Returns the log's lines only if the old reader finds the same.
 fn read_log(file: cli.File) -> List<Line> {
+  claim if succeeds {
+    any read_file(_) returned text {
+      result == shorthand.read(text)
+        and any OldReader.read(asked) returned old_lines {
+          asked == text and compare.all_agree(old_lines, result)
+        }
+    }
+  }
+
   log = read_file(file)
   lines = shorthand.read(log)
   old_lines = OldReader.read(log) catch e {
@@ -74,6 +83,17 @@ fn local_date() -> time.Date {
 }
 
 fn run_report(map: cli.File, log: cli.File, options: ReportOptions) -> u8 {
+  claim before Report.of(_, lines, settings) {
+    settings.days == options.days and any read_log(_) returned agreed { agreed == lines }
+  }
+
+  // It only exits with 0 once it has printed a report in which every line counted in full.
+  claim if succeeds and result == 0 {
+    any Report.of(_, _, _) returned written {
+      written.is_complete and any print(text) returned _ { text == written.text }
+    }
+  }
+
   map_text = read_file(map)
   network = river_map.read(map_text) catch e {
     fail Failure.bad_input("{map.text()}: {e.message()}")
@@ -94,6 +114,7 @@ fn run_report(map: cli.File, log: cli.File, options: ReportOptions) -> u8 {
 fn run(command: Command) -> u8 {
   // Nothing is printed about a log unless the readers agreed on it.
   claim before print(_) { compare.disagreements returned [] }
+  claim never uses Stdout except [print]
 
   match command {
     :report(map, log, options) => run_report(map, log, options)

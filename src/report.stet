@@ -120,16 +120,30 @@ fn describe_snag(network: Network, walk: Walk, snag: Snag) -> Text {
   }
 }
 
+// Every line was read, and every walk was placed in full.
+spec fn is_all_counted(lines: [Line], survey: Survey) -> Bool {
+  lines.all(line => line.reading is :entry(_))
+    and survey.walks.all(walk => walk.placement.snag is none)
+}
+
 // Returns a row for each line of the log that needs attention.
 fn problem_rows(network: Network, lines: [Line], survey: Survey) -> List<List<Text>> {
+  claim result.is_empty() == is_all_counted(lines, survey)
+
   var found = List<(Int, Text)>()
-  for line in lines {
+  for at, line in lines {
+    invariant found.is_empty() == lines[..at].all(done => done.reading is :entry(_))
+
     if line.reading is :unreadable(mistake) {
       found.push((line.number, "unreadable, so no bags are counted: {mistake.message}"))
     }
   }
 
-  for walk in survey.walks {
+  spec was_all_read = found.is_empty()
+  for at, walk in survey.walks {
+    invariant found.is_empty()
+      == (was_all_read and survey.walks[..at].all(done => done.placement.snag is none))
+
     snag = walk.placement.snag else continue
     missing = walk.entry.metres - walk.placement.pieces.sum(piece => piece.span.metres())
     bags = walk.shares.unplaced.with_noun("bag", "bags")
@@ -146,6 +160,13 @@ fn problem_rows(network: Network, lines: [Line], survey: Survey) -> List<List<Te
 }
 
 pub fn Report.of(network: Network, lines: [Line], settings: Settings) -> Report {
+  claim result.is_complete == is_all_counted(lines, Survey.of(network, lines, settings.today))
+
+  // The findings are for the whole log, and for the date and limit that were asked for.
+  claim before Findings.of(map, log, today, days) {
+    identical(map, network) and log == lines and today == settings.today and days == settings.days
+  }
+
   Findings { survey, rivers: all_rivers, late, unvisited } =
     Findings.of(network, lines, settings.today, settings.days)
   var sections = List<Text>()
