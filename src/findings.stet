@@ -130,8 +130,4 @@ proof fn own_section_decides(
   claim 0 <= position < river.metres
   claim was_walked(survey, river.sections, bank, position, counts)
     == survey.has_walk(section.stretch, bank, position - section.start, counts)
-
-  prove every at, other in river.sections {
-    if at != own { position < other.start or other.end(network) <= position }
-  }
 }

@@ -85,6 +85,7 @@ fn visited_spans(
 
   var visited = List<Span>()
   for at, section in river.sections {
+    // The spans so far are what was walked on the lower sections.
     invariant every position: Int {
       covers(visited, position) == was_walked(survey, river.sections[..at], bank, position, counts)
     }
@@ -143,6 +144,8 @@ pub fn longest_gaps(rivers: [River], survey: Survey, counts: fn(time.Date) -> Bo
   var found = List<Gap>()
   for at, river in rivers {
     invariant is_in_map_order(found) and every gap in found { 0 <= gap.river < at }
+
+    // A later river's gaps don't change what's listed for an earlier one.
     invariant every done in 0..at {
       every bank: Bank { lists_bank(found, done, rivers[done], bank, survey, counts) }
     }

@@ -76,7 +76,6 @@ pub fn list(network: Network) -> List<River> {
     if network.landmarks[stretch.bottom].outflow is some(below)
         and network.stretches[below].is_same_river(stretch) {
       river_of[id] = river_of.get(below) else panic("the stretch below came first")
-      prove carries_on(network, below, id)
       proof main_branch_extends(network, rivers[river_of[id]], below, id)
     } else {
       river_of[id] = rivers.size
@@ -99,13 +98,6 @@ proof fn main_branch_extends(network: Network, river: River, below: StretchId, b
   require every section in river.sections { section.stretch != branch }
   claim if has_one_main_branch(network) and river.is_unbroken(network) {
     river.sections[river.sections.size - 1].stretch == below
-  }
-
-  prove if has_one_main_branch(network) and river.is_unbroken(network) {
-    every at in 0..river.sections.size - 1 {
-      carries_on(network, river.sections[at].stretch, river.sections[at + 1].stretch)
-        and river.sections[at].stretch != below
-    }
   }
 }
 

@@ -128,9 +128,12 @@ pub fn upstream(network: Network, start: LandmarkId, metres: Distance, via: [Lan
 
   var pieces = List<Piece>(), at = start, remaining: Int = metres
   while remaining > 0 {
+    // The pieces so far join the start to `at`.
     invariant climbs_from(network, start, pieces) and leads_back_down(network, pieces)
     invariant if remaining > 0 { end_of_climb(network, start, pieces) == at }
     invariant length_of(pieces) + remaining == metres and remaining <= metres
+
+    // They are also what a walk back down from `at` would cover.
     invariant if remaining > 0 or landmark_reached(network, pieces) is not none {
       pieces == below(network, at, metres - remaining)
     }
