@@ -66,11 +66,23 @@ Write the log by hand, or have the Python module store a walk:
 A CSV file such as `demo/river.csv`, with the columns `river,from,to,metres` and a row for each stretch, in any order. Water flows from the landmark `from` to the landmark `to`. A landmark's name is one word, and a fork is a landmark that several stretches flow to.
 
 ## What's proved, and what's tested
-Proved, for every network and every entry:
-- **Opposite walks match.** The left going up is always the right going down, and the other way round. When a walk up to a landmark and the walk back from it are both placed, they cover the same parts of the same stretches.
-- **No branch without evidence.** An upstream walk is only put on a branch of a fork if its entry names a landmark up that branch, and none up any other. If any of a walk's distance isn't placed, it's given a reason.
-- **Every bag counts once.** The stretches' bags and the unplaced ones add up to those on the log's readable lines.
-- **Overlaps count once.** Given the visits to a bank, the distance covered counts each visited metre once, and the gaps are exactly the unvisited metres, never cut in two, and sorted longest first. Picking out a bank's visits, and the recent ones, is only tested.
-- **The readers are compared in full.** No report is printed unless the comparison found no difference, and it finds one whenever an entry or its line number differs.
+Proved, for every network and every entry, whenever the program gets as far as an answer:
+- **Opposite walks match.** The left going up is always the right going down, and the other way round. When a walk up to a landmark and the walk back from it are both placed, they cover the same parts of the same stretches. A walk up that ends between landmarks covers the same as the walk back to its start from the upper one, less the part that it didn't reach.
+- **A walk is followed from its own start, without a break.** Going up, it's only cut short where the map ends or no branch has evidence, and going down, only at a mouth. If any of its distance isn't placed, it's given a reason. None of it is placed if it's dated after the report, or names a landmark that's unknown or off its way. That the reason is the right one is only tested.
+- **No branch without evidence.** An upstream walk is only put on a branch of a fork if its entry names a landmark up that branch, and none up any other.
+- **Every bag counts once.** The stretches' bags and the unplaced ones add up to those on the log's readable lines. A stretch gets just the shares of the walks on it, and each share is less than one bag from its part of the distance. Which stretch gets an odd bag is only tested.
+- **Overlaps count once.** The distance covered on a stretch's bank is the number of its metres that any readable line's walk was placed on. Adding those up for the summary is only tested.
+- **Overdue bank is never hidden, and visited bank is never called overdue.** A metre of any stretch is in the overdue lengths just if no walk was placed there in the last `--days` days, counting a visit exactly that long ago. It's in the never-visited lengths just if none was at all.
+- **Lengths are whole, and in order.** No two in a list overlap or touch on the same river's bank, and a river runs on for as long as it keeps its name. The longest come first, and equal ones go by river, then left bank first, then lowest first. The order of the rivers themselves is only tested.
+- **The readers are compared in full.** A report is made from just the lines that the new reader found, and only after the old one, given the same text, found the same entries on the same lines. That a log they agree on does get a report is only tested.
+- **Exit code 0 means that everything counted.** A report is marked complete just if every line was read and every walk was placed in full, and the command only answers 0 after printing such a report. The exit codes themselves are tested.
 
-Only tested: both readers, the Python module's storing, reading the map and looking up its names, the wording of the report, and that a walk with enough evidence is followed to its end. Placing, sharing bags by distance and finding gaps are also compared with a slow model, on generated rivers. A map of 20,000 stretches with 200,000 walks takes about 3 seconds.
+The proofs start from the entries and the network that were read, and stop at the numbers and lists that the report is written from. They take the lookup of a landmark's name, and whether two river names are the same, as given. They don't rule out a panic: indexes and sums are checked at run time.
+
+Only tested:
+- both readers, and the Python module's storing
+- reading the map, also on generated rows, and looking up its names
+- the options and their defaults, and finding today's date in the machine's time zone
+- the report's text, including cutting each list to `--top` rows and naming where a length begins and ends
+
+The whole printed report and its exit code are also compared with a slow model that steps a metre at a time, on small generated rivers and logs. A map of 20,000 stretches with 200,000 walks takes about 3 seconds.
