@@ -27,4 +27,4 @@
 - A length of bank runs on past landmarks and forks while the river keeps its name, and ends where the name does. So a map is refused if two branches of a fork both have the name of the river below.
 - Equal lengths are listed from the rivers nearest a mouth, counting stretches, then left bank first, then lowest first. Rivers that are equally near go by the order of the map's rows, compared from the mouth up.
 - A map may hold several separate river systems, and other columns, which are ignored. One with a circle or no stretches is refused.
-- Files are UTF-8. A log's lines may end in LF, CR LF or CR.
+- Files are UTF-8. A log's lines may end in LF, CR LF or CR. Only ASCII spaces part its words, so a line with just a no-break space on it is listed as unreadable.

@@ -33,6 +33,17 @@ test "the real readers agree with an odd word in any place" {
   }
 }
 
+test "the real readers agree on a line that only looks blank" {
+  space = each("\u{a0}", "\u{2000}", "\u{200b}", "\u{feff}", "\u{b}", "\u{c}")
+  log = each("{space}\r27-01-03", "#\n{space} # a note")
+  expect differences(log, log) == []
+}
+
+test "the real readers both drop just one byte order mark" {
+  log = "\u{feff}".repeat(each(1..4)) + each("", "# a note", "2027-01-03 mill up 3m L 1")
+  expect differences(log, log) == []
+}
+
 test "the real readers agree on a damaged log" (damage: List<(u8, Char?)>) {
   var chars = "2027-01-03 mill up 1.25km L 4 via weir # ok\r\n2026-12-31 a d 30m r 0\n".char_list()
   for (position, replacement) in damage.first_items(4) {

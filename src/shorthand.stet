@@ -101,11 +101,14 @@ fn parse_entry(shorthand: Str) -> Entry {
 // Returns each line that has more than a note on it.
 pub fn read(log: Str) -> List<Line> {
   // A lone CR ends a line too, or one note could swallow the rest of an old Mac's file.
-  text = log.trim_prefix("\u{feff}").replace("\r\n", "\n").replace("\r", "\n")
+  // `lines` drops a byte order mark.
+  text = log.replace("\r\n", "\n").replace("\r", "\n")
   var lines = List<Line>()
   for index, line in text.lines() {
     (shorthand, _) = line.cut('#')
-    if shorthand.is_blank() { continue }
+
+    // The old reader only skips ASCII spaces, where `is_blank` would skip Unicode's too.
+    if shorthand.trim().is_empty() { continue }
     reading = Reading.entry(parse_entry(shorthand)) catch mistake { :unreadable(mistake) }
     lines.push(Line { number: index + 1, reading })
   }
