@@ -1,9 +1,11 @@
 #!/usr/bin/env python3
 """Tests the Python module by itself. It runs in an empty folder."""
 
+import resource
 import sys
 import unittest
 from concurrent.futures import ThreadPoolExecutor
+from contextlib import contextmanager
 from dataclasses import replace
 from datetime import date
 from pathlib import Path
@@ -14,6 +16,17 @@ import cleanup_log
 from cleanup_log import Entry
 
 WALK = Entry(date(2027, 1, 3), "mill", "up", 1200, "left", 4, ("weir", "pool"))
+
+
+@contextmanager
+def disk_full_at(size):
+    """Lets no file grow past `size` bytes. As on a full disk, a write stores what fits."""
+    limits = resource.getrlimit(resource.RLIMIT_FSIZE)
+    resource.setrlimit(resource.RLIMIT_FSIZE, (size, limits[1]))
+    try:
+        yield
+    finally:
+        resource.setrlimit(resource.RLIMIT_FSIZE, limits)
 
 
 class Reading(unittest.TestCase):
@@ -54,6 +67,13 @@ class Storing(unittest.TestCase):
         with ThreadPoolExecutor(8) as pool:
             list(pool.map(lambda walk: cleanup_log.append("busy.log", walk), walks))
         self.assertCountEqual([entry for _, entry in cleanup_log.read("busy.log")], walks)
+
+    def test_a_walk_stored_again_after_a_full_disk_counts_once(self):
+        walk = replace(WALK, bags=12)
+        with disk_full_at(len("2027-01-03 mill up 1200m L 1")), self.assertRaises(OSError):
+            cleanup_log.append("again.log", walk)
+        cleanup_log.append("again.log", walk)
+        self.assertEqual(cleanup_log.read("again.log"), [(1, walk)])
 
     def test_the_command_stores_a_walk(self):
         cleanup_log.main("command.log 2027-01-03 mill u 1.2km left 4 via weir pool".split())
