@@ -29,6 +29,14 @@ def disk_full_at(size):
         resource.setrlimit(resource.RLIMIT_FSIZE, limits)
 
 
+def was_stored(path, walk):
+    try:
+        cleanup_log.append(path, walk)
+    except OSError:
+        return False
+    return True
+
+
 class Reading(unittest.TestCase):
     def test_notes_and_blank_lines_are_skipped_but_numbered(self):
         text = "\ufeff# January\r\n\r2027-01-03 mill U 1.2KM l 4 VIA weir pool # tyres\n"
@@ -74,6 +82,27 @@ class Storing(unittest.TestCase):
             cleanup_log.append("again.log", walk)
         cleanup_log.append("again.log", walk)
         self.assertEqual(cleanup_log.read("again.log"), [(1, walk)])
+
+    def test_a_walk_is_stored_whole_if_it_fits_and_otherwise_leaves_no_trace(self):
+        log = Path("full.log")
+        line = b"2027-01-03 mill up 1200m L 4 via weir pool\n"
+        for before, added in [(b"", line), (line, line), (b"# unfinished", b"\n" + line)]:
+            for room in range(len(added) + 2):
+                log.write_bytes(before)
+                with disk_full_at(len(before) + room):
+                    stored = was_stored(log, WALK)
+                self.assertEqual(stored, room >= len(added))
+                self.assertEqual(log.read_bytes(), before + added if stored else before)
+
+    def test_a_walk_that_does_not_fit_harms_none_stored_at_the_same_time(self):
+        # The long walks never fit, and the short ones all do.
+        short = [replace(WALK, bags=bags) for bags in range(0, 400, 2)]
+        long = [replace(WALK, bags=bags, start="m" * 20_000) for bags in range(1, 400, 2)]
+        walks = sorted(short + long, key=lambda walk: walk.bags)
+        with disk_full_at(20_000), ThreadPoolExecutor(8) as pool:
+            stored = list(pool.map(lambda walk: was_stored("crowded.log", walk), walks))
+        self.assertEqual(stored, [walk in short for walk in walks])
+        self.assertCountEqual([entry for _, entry in cleanup_log.read("crowded.log")], short)
 
     def test_the_command_stores_a_walk(self):
         cleanup_log.main("command.log 2027-01-03 mill u 1.2km left 4 via weir pool".split())
