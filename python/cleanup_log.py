@@ -11,9 +11,13 @@ L and R are the walker's own left and right. Run this file to store a walk:
 """
 
 import datetime
+import os
 import re
 import sys
 from dataclasses import dataclass
+
+if os.name == "posix":
+    import fcntl
 
 _LINE_END = re.compile(r"\r\n|\r|\n")
 _WORD = re.compile(r"[^ \t\f]+")
@@ -105,15 +109,29 @@ def format_entry(entry):
 
 
 def append(path, entry):
-    """Adds an Entry to the end of the log at `path`, which is created if it's missing."""
+    """Adds an Entry to the end of the log at `path`, which is created if it's missing.
+
+    If the line can't all be written, as on a full disk, none of it is left there.
+    """
     line = format_entry(entry).encode() + b"\n"
-    with open(path, "ab+") as log:
+    with open(path, "ab+", buffering=0) as log:
+        # Writers take turns, so that one that takes its line back can't remove another's.
+        if os.name == "posix":
+            fcntl.flock(log, fcntl.LOCK_EX)
+
         # An editor may have left the last line unfinished.
-        if log.tell() > 0:
-            log.seek(-1, 2)
+        size = log.seek(0, os.SEEK_END)
+        if size > 0:
+            log.seek(size - 1)
             if log.read(1) != b"\n":
                 line = b"\n" + line
-        log.write(line)
+        try:
+            while line:
+                line = line[log.write(line) :]
+        except OSError:
+            # The start of a line can read as another walk, such as one with 1 bag and not 12.
+            log.truncate(size)
+            raise
 
 
 def main(arguments):
