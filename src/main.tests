@@ -1,5 +1,6 @@
 // These tests run the real main, and the real Python reader, on a simulated machine.
 import glue
+import sim
 import server/scenarios { CommandResult, move_clock, run_command, start_command, write_file }
 import ./model { Outing, Reach, ReachCount, World }
 import ./sample
@@ -64,6 +65,22 @@ test "a failure of the old reader stops the run" with scenarios, OldReader = Bro
   with_log("", () => {
     expect run_command("compare log")
       == CommandResult { exit_code: 3, stderr: "riverbank: the old reader failed: broken\n" }
+  })
+}
+
+// A call panics if Python's process dies, or if its answer doesn't fit an Entry.
+type CrashingReader {}
+
+CrashingReader is OldReader {
+  fn read(self, _log: Str) -> List<old_reader.OldLine> fails glue.LibraryError { panic("killed") }
+}
+
+test "a crash of the old reader is a failure too" with scenarios, OldReader = CrashingReader {} {
+  sim.allow_panics(1)
+  with_log("", () => {
+    run = run_command(each("compare log", "report map log"))
+    expect run.exit_code == 3 and run.stdout == ""
+    expect run.stderr.contains("riverbank: the old reader failed: ")
   })
 }
 
