@@ -2,6 +2,7 @@
 import cli
 import io
 import system
+import tasks
 import time
 import zone
 import ./compare
@@ -55,8 +56,10 @@ fn read_log(file: cli.File) -> List<Line> {
 
   log = read_file(file)
   lines = shorthand.read(log)
-  old_lines = OldReader.read(log) catch e {
-    fail Failure.not_confirmed("the old reader failed: {e.message}")
+
+  // The call panics if Python's process dies, or if its answer doesn't fit an Entry.
+  old_lines = tasks.isolated(() => OldReader.read(log)) catch e {
+    fail Failure.not_confirmed("the old reader failed: {e}")
   }
 
   disagreements = compare.disagreements(old_lines, lines)
