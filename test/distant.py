@@ -6,7 +6,7 @@ import resource
 import subprocess
 
 FORKS = 10_000
-STARTS = range(4_000, 6_000)
+STARTS = list(range(7_000, 9_000)) * 10
 
 # One long river, with a tributary at every landmark but its mouth.
 with open("map.csv", "w") as rows:
@@ -29,16 +29,24 @@ def report(walks):
     return run.stdout, after.ru_utime + after.ru_stime - before.ru_utime - before.ru_stime
 
 
-def check(name, plain_walks, same_walks):
-    """The two logs give the same walks by different landmarks."""
-    expected, plain_seconds = report(plain_walks)
+def walks(above="m{end}", below="m{start}", along="m1500"):
+    """The same walks, whichever landmarks they name."""
+    for start in STARTS:
+        yield f"m{start} up 900m R 1 via " + above.format(end=start + 9)
+        yield f"m{start} down 900m R 1 via " + below.format(start=start)
+    yield f"m0 up 150km L 1 via {along}"
+
+
+expected, usual_seconds = report(walks())
+too_slow = []
+for name, same_walks in {
+    "heading for the source": walks(above=f"m{FORKS}"),
+    "heading for a far tributary": walks(above=f"b{FORKS}"),
+    "heading for the mouth": walks(below="m3 m2 m1 m0"),
+    "naming every landmark passed": walks(along=" ".join(f"m{n}" for n in range(1, 1501))),
+}.items():
     found, seconds = report(same_walks)
     assert found == expected, name
-    assert seconds < 10 * plain_seconds, f"{name}: {seconds:.1f} s against {plain_seconds:.1f} s"
-
-
-check(
-    "heading for the source",
-    [f"m{n} up 900m R 1 via m{n + 9}" for n in STARTS] * 10,
-    [f"m{n} up 900m R 1 via m{FORKS}" for n in STARTS] * 10,
-)
+    if seconds > 10 * usual_seconds:
+        too_slow.append(f"{name}: {seconds:.1f} s against {usual_seconds:.1f} s")
+assert not too_slow, too_slow
