@@ -8,7 +8,17 @@ pub type LandmarkId = index of Network.landmarks
 pub type StretchId = index of Network.stretches
 
 pub data Landmark { name: Text, outflow: StretchId? = none, inflows: List<StretchId> = [] }
-pub data Stretch { river: Text, top: LandmarkId, bottom: LandmarkId, metres: Distance }
+
+// Leads from a stretch's top to the landmark that's this many stretches downstream.
+pub data Shortcut { to: LandmarkId, stretches: Int }
+
+pub data Stretch {
+  river: Text,
+  top: LandmarkId,
+  bottom: LandmarkId,
+  metres: Distance,
+  shortcut: Shortcut,
+}
 
 pub type Network {
   pub readonly landmarks: List<Landmark> = [],
@@ -42,6 +52,15 @@ pub type Network {
     }
   }
 
+  // A shortcut leads to its stretch's bottom, or to where two more lead from there.
+  claim every stretch in @stretches { stretch.shortcut.to <= stretch.bottom }
+  claim every stretch in @stretches {
+    stretch.shortcut.to == stretch.bottom
+      or (@landmarks[stretch.bottom].outflow is some(first)
+        and @landmarks[@stretches[first].shortcut.to].outflow is some(second)
+        and stretch.shortcut.to == @stretches[second].shortcut.to)
+  }
+
   claim every _, id in @by_name { Int(id) < @landmarks.size }
 
 pub fn Network.new() -> Network { Network {} }
@@ -54,6 +73,22 @@ pub fn Network.add_mouth(edit self, name: Str) -> LandmarkId {
   id
 }
 
+fn Network.shortcut_from(self, at: LandmarkId) -> Shortcut? {
+  @stretches[try @landmarks[at].outflow].shortcut
+}
+
+// The shortcut for a new stretch. If the next two are equally long, it takes them in. So shortcuts
+// span 1, 3, 7, 15... stretches, and a way down n stretches takes about log n steps.
+fn Network.shortcut_through(self, bottom: LandmarkId) -> Shortcut {
+  if @shortcut_from(bottom) is some(first)
+      and @shortcut_from(first.to) is some(second)
+      and first.stretches == second.stretches {
+    return Shortcut { to: second.to, stretches: 1 + first.stretches + second.stretches }
+  }
+
+  Shortcut { to: bottom, stretches: 1 }
+}
+
 // Adds a landmark, and the stretch that runs from it down to `bottom`.
 pub fn Network.add_above(
   edit self,
@@ -64,8 +99,9 @@ pub fn Network.add_above(
 ) -> LandmarkId {
   require Int(bottom) < @landmarks.size
 
+  shortcut = @shortcut_through(bottom)
   top = @add_mouth(name)
-  @stretches.push(Stretch { river, top, bottom, metres })
+  @stretches.push(Stretch { river, top, bottom, metres, shortcut })
   id = StretchId.at(@stretches, @stretches.size - 1)
   @landmarks[top].outflow = id
   @landmarks[bottom].inflows.push(id)
@@ -90,10 +126,46 @@ pub fn Network.is_at_or_above(self, upper: LandmarkId, lower: LandmarkId) -> Boo
   var at = upper
   while at > lower {
     outflow = @landmarks[at].outflow else return false
-    at = @stretches[outflow].bottom
+    stretch = @stretches[outflow]
+    proof shortcut_flows(self, at)
+    proof flows_through(self, at, stretch.shortcut.to, lower)
+    at = if stretch.shortcut.to >= lower { stretch.shortcut.to } else { stretch.bottom }
   }
 
   at == lower
+}
+
+// There's one way down, so water that passes a landmark then goes just where that one's does.
+proof fn flows_through(network: Network, from: LandmarkId, through: LandmarkId, to: LandmarkId) {
+  require flows_to(network, from, through)
+  claim if to <= through {
+    flows_to(network, from, to) == flows_to(network, through, to)
+  }
+
+  decreases Int(from)
+
+  if from != through and network.landmarks.get(Int(from))?.outflow is some(outflow) {
+    flows_through(network, network.stretches[outflow].bottom, through, to)
+  }
+}
+
+// A shortcut never leaves the water's own way down.
+proof fn shortcut_flows(network: Network, from: LandmarkId) {
+  claim if network.landmarks.get(Int(from))?.outflow is some(outflow) {
+    flows_to(network, from, network.stretches[outflow].shortcut.to)
+  }
+
+  decreases Int(from)
+
+  if network.landmarks.get(Int(from))?.outflow is some(outflow) {
+    spec stretch = network.stretches[outflow]
+    if network.landmarks[stretch.bottom].outflow is some(first) {
+      spec middle = network.stretches[first].shortcut.to
+      shortcut_flows(network, stretch.bottom)
+      shortcut_flows(network, middle)
+      flows_through(network, stretch.bottom, middle, stretch.shortcut.to)
+    }
+  }
 }
 
 pub fn Stretch.is_same_river(self, other: Stretch) -> Bool {
