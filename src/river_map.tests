@@ -25,6 +25,10 @@ test "a bad cell is refused" {
   expect read_rows(row) fails :malformed(_)
 }
 
+test "ditto marks for a river's name don't swallow a stretch" {
+  expect read_rows("Alder,source,weir,5\n\",weir,fork,4\n\",fork,mill,3") fails :malformed(_)
+}
+
 test "each refusal says what to mend" {
   (rows, message) = each(
     ("", "there are no stretches"),
