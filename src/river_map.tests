@@ -29,6 +29,22 @@ test "ditto marks for a river's name don't swallow a stretch" {
   expect read_rows("Alder,source,weir,5\n\",weir,fork,4\n\",fork,mill,3") fails :malformed(_)
 }
 
+test "whichever cells have stray quotes, a map is refused or has a stretch for each line" {
+  var cells = each(
+    "river from to metres  A a b 1  A b c 2  B d c 3",
+    "from to river metres  a b A 1  b c A 2  d c B 3",
+  )
+    .words()
+    .map(cell => "{cell}")
+  for _ in 0..2 {
+    at = each(4..16)
+    cells[at] = each("\"", "\"{cells[at]}", "{cells[at]}\"")
+  }
+
+  network = read(cells.chunks(4).map(row => row.join(",")).join("\n")) catch _ { return }
+  expect network.stretches.size == 3
+}
+
 test "each refusal says what to mend" {
   (rows, message) = each(
     ("", "there are no stretches"),
