@@ -7,11 +7,14 @@ import unicode { name_key }
 import ./network { LandmarkId, Network, has_one_main_branch }
 import ./shorthand { Distance }
 
+// Two stray quotes, such as ditto marks, make one cell of all the rows between them.
+type OneLine = Text where not it.has('\n'), "can't have a line break (is there a stray quote?)"
+
 // The log has no way to write a name with a space or a # in it.
-type LandmarkName = Text
+type LandmarkName = OneLine
   where it.words().count() == 1 and not it.has('#'), "must be one word, with no #"
 
-type RiverName = Text where not it.is_blank(), "can't be blank"
+type RiverName = OneLine where not it.is_blank(), "can't be blank"
 
 data Row { river: RiverName, from: LandmarkName, to: LandmarkName, metres: Distance }
 Row is csv.Csv
