@@ -40,6 +40,8 @@ fn read_file(file: cli.File) -> Text {
 }
 
 fn print(text: Str) {
+  claim if succeeds { io.write_stdout(text) returned _ }
+
   io.write_stdout(text) catch e { fail Failure.output_lost("the output is incomplete: {e}") }
 }
 
@@ -90,6 +92,14 @@ fn run_report(map: cli.File, log: cli.File, options: ReportOptions) -> u8 {
     settings.days == options.days and any read_log(_) returned agreed { agreed == lines }
   }
 
+  claim before Report.of(_, _, settings) {
+    if options.today is some(asked) {
+      settings.today == asked
+    } else {
+      local_date returned settings.today
+    }
+  }
+
   // It only exits with 0 once it has printed a report in which every line counted in full.
   claim if succeeds and result == 0 {
     any Report.of(_, _, _) returned written {
@@ -118,6 +128,7 @@ fn run(command: Command) -> u8 {
   // Nothing is printed about a log unless the readers agreed on it.
   claim before print(_) { compare.disagreements returned [] }
   claim never uses Stdout except [print]
+  claim if succeeds and command is :report(_, _, _) { run_report returned result }
 
   match command {
     :report(map, log, options) => run_report(map, log, options)
@@ -126,6 +137,9 @@ fn run(command: Command) -> u8 {
 }
 
 fn main() -> u8 {
+  // Neither a failure nor a report that needs attention is turned into 0.
+  claim if result == 0 { run never called or run returned 0 }
+
   options = cli.read<Options>("riverbank") catch e { return cli.report(e) }
   run(options.command) catch failure {
     match failure {
