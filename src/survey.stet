@@ -43,9 +43,14 @@ spec fn share_of(stretch: Int, pieces: [Piece], shares: [Int]) -> Int {
     + if Int(last.stretch) == stretch { shares.get(pieces.size - 1) else 0 } else { 0 }
 }
 
-// Each piece's share is within one bag of its part of the distance.
+// The shares are the walk's own bags, and none is unplaced unless some of the distance is. Each
+// piece's share is within one bag of its part of the distance.
 spec fn is_shared_by_distance(entry: Entry, pieces: [Piece], shares: Shares) -> Bool {
-  shares.placed.size == pieces.size and every at, piece in pieces {
+  is_whole = shares.placed.sum() + shares.unplaced == entry.bags
+    and shares.unplaced >= 0
+    and (shares.unplaced == 0 or length_of(pieces) < entry.metres)
+
+  is_whole and shares.placed.size == pieces.size and every at, piece in pieces {
     -entry.metres
       < shares.placed[at] * entry.metres - entry.bags * (piece.span.to - piece.span.from)
       < entry.metres
