@@ -1,9 +1,13 @@
 # Notes
 
 ## Open questions
+- **Should a map have to be one connected river?** Several systems are allowed, so a misspelt `to`, such as `frok`, cuts a tributary off with no complaint. Its fork is gone, and walks go up the other branch without evidence. Allowing one mouth would catch that, but each system would need its own map.
+- **May the map's other columns hold line breaks?** They may, as a spreadsheet's notes do. But two stray quotes there, such as ditto marks typed by hand, look just the same, and the rows between them are lost with no complaint. Refusing line breaks would catch that, and refuse such notes.
+- **Is a landmark that the walker never reached evidence?** It is, as where they were heading: `mill up 1km via source` takes the source's branch. The alternative is to count only those within the distance walked.
+- **Should a report for an earlier `--today` leave out later walks?** They're treated as mistyped dates, so they're in its totals, as unplaced, and it exits with 1. Leaving them out would suit a look back, but could hide a wrong year.
 - **What should happen when the two readers disagree?** The spec says only that entries are compared. Either reader could be the wrong one, so the lines are listed and no report is printed.
-- **Does a walk that can't be followed to its end count at all?** The part before the unresolved fork, or before the end of the map, counts as visited. The rest is listed for someone to fix, with its share of the bags.
-- **How do a walk's bags divide among its stretches?** The log doesn't say where each was filled, so they are shared by distance, in whole bags.
+- **Does a walk that can't be followed to its end count at all?** The part before the unresolved fork, or before the end of the map, counts as visited. The rest is listed for someone to fix, with its share of the bags. So `400km` written for `400m` marks the bank as visited all the way to the mouth, until that line is mended. The alternative is to place none of it.
+- **How do a walk's bags divide among its stretches?** The log doesn't say where each was filled, so they are shared by distance, in whole bags. The rounding doesn't even out: 100 one-bag walks over two equal lengths put all 100 on the lower. The alternative is to report fractions of a bag.
 - **When is a bank overdue?** After 90 days without a visit, unless `--days` says otherwise.
 - **Can a river split on its way down, as around an island?** The spec speaks only of forks met going upstream, so such a map is refused.
 
@@ -26,5 +30,6 @@
 - A visit exactly `--days` ago is still recent. A walk with no bags is a visit.
 - A length of bank runs on past landmarks and forks while the river keeps its name, and ends where the name does. So a map is refused if two branches of a fork both have the name of the river below.
 - Equal lengths are listed from the rivers nearest a mouth, counting stretches, then left bank first, then lowest first. Rivers that are equally near go by the order of the map's rows, compared from the mouth up.
-- A map may hold several separate river systems, and other columns, which are ignored. One with a circle or no stretches is refused.
+- A map may hold several separate river systems, and other columns, which are ignored. One with a circle or no stretches is refused. So is one with a repeated heading, a row of the wrong length, a line that ends in CR alone, or a line break in a river's or a landmark's name.
+- The Python module stores a walk without a note, and refuses one that has one. If the disk fills, it fails and leaves the log's lines as they were. It doesn't wait for the disk, so a power cut can lose the latest walks.
 - Files are UTF-8. A log's lines may end in LF, CR LF or CR. Only ASCII spaces part its words, so a line with just a no-break space on it is listed as unreadable.

@@ -51,7 +51,7 @@ line 6  200 m and 1 bag unplaced: no landmark says which branch was taken at for
 | `--top N` | List the N longest lengths (10). |
 | `--walks` | Also list where each walk was placed. |
 
-It exits with 0 if all is well, 1 if the report has lines that need attention, 2 for an option or a file that it can't use, 3 if the readers disagree or the old one fails, and 4 if output was lost.
+It exits with 0 if all is well, 1 if the report has lines that need attention, 2 for an option or a file that it can't use, or a missing `riverbank.foreign`, 3 if the readers disagree or the old one fails, and 4 if output was lost.
 
 ## The log
     DATE START up|down DISTANCE L|R BAGS [via LANDMARK...] [# note]
@@ -75,14 +75,14 @@ Proved, for every network and every entry, whenever the program gets as far as a
 - **Overdue bank is never hidden, and visited bank is never called overdue.** A metre of any stretch is in the overdue lengths just if no walk was placed there in the last `--days` days, counting a visit exactly that long ago. It's in the never-visited lengths just if none was at all.
 - **Lengths are whole, and in order.** No two in a list overlap or touch on the same river's bank, and a river runs on for as long as it keeps its name. The longest come first, and equal ones go by river, then left bank first, then lowest first. The order of the rivers themselves is only tested.
 - **The readers are compared in full.** A report is made from just the lines that the new reader found, and only after the old one, given the same text, found the same entries on the same lines. That a log they agree on does get a report is only tested.
-- **Exit code 0 means that everything counted.** A report is marked complete just if every line was read and every walk was placed in full, and the command only answers 0 after printing such a report. The exit codes themselves are tested.
+- **A report's exit code 0 means that everything counted.** A report is marked complete just if every line was read and every walk was placed in full. Unless it's asked for `--help`, `report` only exits with 0 after printing such a report. That isn't so of `compare`, whose 0 only says that the readers agree, even on lines that neither can read. Refusing a bad command line, and the other exit codes, are only tested.
 
 The proofs start from the entries and the network that were read, and stop at the numbers and lists that the report is written from. They take the lookup of a landmark's name, and whether two river names are the same, as given. They don't rule out a panic: indexes and sums are checked at run time.
 
 Only tested:
-- both readers, and the Python module's storing
+- both readers, and the Python module's storing, also on a full disk
 - reading the map, also on generated rows, and looking up its names
 - the options and their defaults, and finding today's date in the machine's time zone
 - the report's text, including cutting each list to `--top` rows and naming where a length begins and ends
 
-The whole printed report and its exit code are also compared with a slow model that steps a metre at a time, on small generated rivers and logs. A map of 20,000 stretches with 200,000 walks takes about 3 seconds.
+The whole printed report and its exit code are also compared with a slow model that steps a metre at a time, on small generated rivers and logs. A map of 20,000 stretches with 200,000 walks takes a few seconds, however far off the landmarks that they name.
