@@ -304,6 +304,27 @@ test "a bad map is refused" with scenarios {
   })
 }
 
+const demo_map = """
+  river,from,to,metres
+  Alder,source,weir,2500
+  Alder,weir,fork,1400
+  Alder,fork,mill,800
+  Alder,mill,quay,1200
+  Otter Brook,spring,otter-pool,900
+  Otter Brook,otter-pool,fork,600
+
+  """
+
+test "a misspelt landmark doesn't remove a fork" with scenarios {
+  with_log("2027-01-04 mill up 1km L 5\n", () => {
+    write_file("river.csv", demo_map.replace("otter-pool,fork", "otter-pool,frok"))
+    expect run_command("report river.csv log --today 2027-01-09 --top 1") == CommandResult {
+      exit_code: 2,
+      stderr: "riverbank: river.csv: the map has 2 mouths (quay, frok), but --mouths is 1\n",
+    }
+  })
+}
+
 test "a gap can end between landmarks, and --days says what's overdue" with scenarios {
   with_log("2027-01-07 b up 30m R 0\n2027-01-07 a down 100m R 0\n2027-01-09 a down 70m L 0", () => {
     write_file("map", "river,from,to,metres\nA,a,b,100")
