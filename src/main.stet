@@ -6,6 +6,7 @@ import tasks
 import time
 import zone
 import ./compare
+import ./network { mouth_count }
 import ./old_reader { OldReader }
 import ./report { Report }
 import ./river_map
@@ -88,6 +89,9 @@ fn local_date() -> time.Date {
 }
 
 fn run_report(map: cli.File, log: cli.File, options: ReportOptions) -> u8 {
+  // No part of the map has come adrift, as a river system that nobody expected.
+  claim before Report.of(network, _, _) { mouth_count(network) == 1 }
+
   claim before Report.of(_, lines, settings) {
     settings.days == options.days and any read_log(_) returned agreed { agreed == lines }
   }

@@ -180,6 +180,11 @@ pub spec fn carries_on(network: Network, lower: StretchId, upper: StretchId) -> 
     and above.is_same_river(below)
 }
 
+// Each river system has one landmark that no stretch flows from.
+pub spec fn mouth_count(network: Network) -> Int {
+  network.landmarks.count(landmark => landmark.outflow is none)
+}
+
 // At each fork, at most one branch has the name of the river below.
 pub spec fn has_one_main_branch(network: Network) -> Bool {
   every lower: StretchId, _ in network.stretches {

@@ -1,3 +1,5 @@
+import ./sample
+
 fn read_rows(rows: Str) -> Network { read("river,from,to,metres\n{rows}") }
 
 fn Network.flows(self, from: Str, to: Str) -> Bool {
@@ -43,6 +45,13 @@ test "whichever cells have stray quotes, a map is refused or has a stretch for e
 
   network = read(cells.chunks(4).map(row => row.join(",")).join("\n")) catch _ { return }
   expect network.stretches.size == 3
+}
+
+test "whichever landmark is misspelt, a map is refused or keeps all its forks" {
+  var rows = sample.map.lines().map(line => line.split(',').map(cell => "{cell}"))
+  rows[each(1..rows.size)][each(1, 2)] = "slip"
+  network = read(rows.map(row => row.join(",")).join("\n")) catch _ { return }
+  expect network.landmarks.count(landmark => landmark.inflows.size > 1) == 2
 }
 
 test "each refusal says what to mend" {
