@@ -49,6 +49,7 @@ line 6  200 m and 1 bag unplaced: no landmark says which branch was taken at for
 | `--today DATE` | Report as of this date, and not the machine's. |
 | `--days N` | A bank is overdue after N days without a visit (90). |
 | `--top N` | List the N longest lengths (10). |
+| `--mouths N` | The map has N separate river systems (1). |
 | `--walks` | Also list where each walk was placed. |
 
 It exits with 0 if all is well, 1 if the report has lines that need attention, 2 for an option or a file that it can't use, or a missing `riverbank.foreign`, 3 if the readers disagree or the old one fails, and 4 if output was lost.
@@ -65,11 +66,14 @@ Write the log by hand, or have the Python module store a walk:
 ## The map
 A CSV file such as `demo/river.csv`, with the columns `river,from,to,metres` and a row for each stretch, in any order. Water flows from the landmark `from` to the landmark `to`. A landmark's name is one word, and a fork is a landmark that several stretches flow to.
 
+A map has exactly one mouth: a landmark that stretches flow to and none flows from. If yours has separate river systems, give their number with `--mouths`. A map with any other number is refused, and the message names every mouth. That catches a misspelt landmark, which cuts off the river above it. But a slip that spells another real landmark can still go unnoticed.
+
 ## What's proved, and what's tested
 Proved, for every network and every entry, whenever the program gets as far as an answer:
 - **Opposite walks match.** The left going up is always the right going down, and the other way round. When a walk up to a landmark and the walk back from it are both placed, they cover the same parts of the same stretches. A walk up that ends between landmarks covers the same as the walk back to its start from the upper one, less the part that it didn't reach.
 - **A walk is followed from its own start, without a break.** Going up, it's only cut short where the map ends or no branch has evidence, and going down, only at a mouth. If any of its distance isn't placed, it's given a reason. None of it is placed if it's dated after the report, or names a landmark that's unknown or off its way. That the reason is the right one is only tested.
 - **No branch without evidence.** An upstream walk is only put on a branch of a fork if its entry names a landmark up that branch, and none up any other.
+- **The map has the stated number of mouths.** A report is only made from a network with as many as `--mouths` says. The refusal's message, and that the other refusals come first, are only tested.
 - **Every bag counts once.** The stretches' bags and the unplaced ones add up to those on the log's readable lines. A stretch gets just the shares of the walks on it, and each share is less than one bag from its part of the distance. Which stretch gets an odd bag is only tested.
 - **Overlaps count once.** The distance covered on a stretch's bank is the number of its metres that any readable line's walk was placed on. Adding those up for the summary is only tested.
 - **Overdue bank is never hidden, and visited bank is never called overdue.** A metre of any stretch is in the overdue lengths just if no walk was placed there in the last `--days` days, counting a visit exactly that long ago. It's in the never-visited lengths just if none was at all.

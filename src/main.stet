@@ -19,12 +19,13 @@ type Command =
   | report(map: cli.File, log: cli.File, ReportOptions)  // place a log's walks on a river map
   | compare(log: cli.File)  // check that the old reader and the new one read a log alike
 
-type Rows = Int where it >= 1
+type Count = Int where it >= 1
 
 data ReportOptions {
   today: time.Date?,  // report as of this date
   days: Size = 90,    // a bank is overdue after N days without a visit
-  top: Rows = 10,     // list the N longest lengths
+  top: Count = 10,    // list the N longest lengths
+  mouths: Count = 1,  // the map has N separate river systems
   walks: Bool,        // also list where each walk was placed
 }
 
@@ -90,7 +91,7 @@ fn local_date() -> time.Date {
 
 fn run_report(map: cli.File, log: cli.File, options: ReportOptions) -> u8 {
   // No part of the map has come adrift, as a river system that nobody expected.
-  claim before Report.of(network, _, _) { mouth_count(network) == 1 }
+  claim before Report.of(network, _, _) { mouth_count(network) == options.mouths }
 
   claim before Report.of(_, lines, settings) {
     settings.days == options.days and any read_log(_) returned agreed { agreed == lines }
@@ -112,7 +113,7 @@ fn run_report(map: cli.File, log: cli.File, options: ReportOptions) -> u8 {
   }
 
   map_text = read_file(map)
-  network = river_map.read(map_text) catch e {
+  network = river_map.read(map_text, options.mouths) catch e {
     fail Failure.bad_input("{map.text()}: {e.message()}")
   }
 

@@ -325,6 +325,58 @@ test "a misspelt landmark doesn't remove a fork" with scenarios {
   })
 }
 
+test "--mouths has to be the map's own number, and at least 1" with scenarios {
+  with_log("", () => {
+    write_file("river.csv", demo_map)
+    expect run_command("report river.csv log --mouths 2") == CommandResult {
+      exit_code: 2,
+      stderr: "riverbank: river.csv: the map has 1 mouth (quay), but --mouths is 2\n",
+    }
+
+    expect run_command("report river.csv log --mouths 0") == CommandResult {
+      exit_code: 2,
+      stderr: "riverbank: --mouths must be at least 1 (see --help)\n",
+    }
+  })
+}
+
+test "--mouths lets a map hold separate river systems" with scenarios {
+  with_log("2027-01-04 quay up 600m L 5\n2027-01-05 tarn down 500m L 2\n", () => {
+    write_file(
+      "map",
+      """
+        river,from,to,metres,note
+        Alder,mill,quay,1200,"steep, ""very"" muddy"
+
+        Birch Beck,tarn,beach,500,
+
+        """,
+    )
+    expect run_command("report map log --today 2027-01-09 --top 1 --mouths 2") == CommandResult {
+      stdout: """
+        Cleanups up to 2027-01-09
+        Walks: 2
+        Bags: 7, with 0 unplaced
+        Bank covered: 1,100 m of 3,400 m
+
+        Bags per stretch (left and right are looking downstream)
+        river       from  to      length  left covered  right covered  bags
+        Alder       mill  quay   1,200 m           0 m          600 m     5
+        Birch Beck  tarn  beach    500 m         500 m            0 m     2
+
+        Overdue after 90 days: 2,300 m, longest 1 of 3
+         length  river  bank  from  to
+        1,200 m  Alder  left  mill  quay
+
+        Never visited: 2,300 m, longest 1 of 3
+         length  river  bank  from  to
+        1,200 m  Alder  left  mill  quay
+
+        """,
+    }
+  })
+}
+
 test "a gap can end between landmarks, and --days says what's overdue" with scenarios {
   with_log("2027-01-07 b up 30m R 0\n2027-01-07 a down 100m R 0\n2027-01-09 a down 70m L 0", () => {
     write_file("map", "river,from,to,metres\nA,a,b,100")
@@ -373,7 +425,8 @@ test "the whole report and its exit code match the model" (
   with_log(lines.join("\n"), () => {
     write_file("map", world.map_text())
     walks = if lists_walks { "--walks" } else { "" }
-    run = run_command("report map log --today {sample.today} --days {days} --top {top} {walks}")
+    options = "--days {days} --top {top} --mouths {world.mouths()} {walks}"
+    run = run_command("report map log --today {sample.today} {options}")
     expect run.stdout.lines().map(line => line.words().list().join(" "))
       == expected.lines().map(line => "{line}")
     expect run.exit_code == if expected.contains("Needs attention") { 1 } else { 0 }

@@ -58,6 +58,8 @@ fn World.row(self, mark: Int) -> Int? {
   @tops().find_where(top => mark == if mark > 0 { top } else { @below(top) })
 }
 
+pub fn World.mouths(self) -> Int { [0, -1].count(mark => not @above(mark).is_empty()) }
+
 fn World.way_down(self, mark: Int) -> List<Int> {
   var way: List<Int> = [mark]
   if mark > 0 { way.append(@way_down(@below(mark))) }
@@ -297,7 +299,7 @@ pub fn World.report(self, log: [Outing?], days: Int, rows: Int, lists_walks: Boo
 
 test "a survey matches the model" (reaches: [Reach; 6], size: ReachCount, outings: List<Outing>) {
   world = World { reaches: copy reaches[..size] }
-  network = river_map.read(world.map_text())
+  network = river_map.read(world.map_text(), world.mouths())
   survey =
     Survey.of(network, shorthand.read(outings.map(outing => outing.line()).join("\n")), today)
   visited = outings.flat_map(outing => world.walked(outing))

@@ -4,7 +4,7 @@
 //     Alder,mill,quay,1200
 import csv
 import unicode { name_key }
-import ./network { LandmarkId, Network, has_one_main_branch }
+import ./network { LandmarkId, Network, has_one_main_branch, mouth_count }
 import ./shorthand { Distance }
 
 // Two stray quotes, such as ditto marks, make one cell of all the rows between them.
@@ -25,6 +25,7 @@ pub type MapError =
   | splits(landmark: Text)
   | circles(landmark: Text)
   | two_main_branches(river: Text, landmark: Text)
+  | wrong_mouths(found: List<Text>, stated: Int)
 
 pub fn MapError.message(self) -> Text {
   match self {
@@ -33,6 +34,10 @@ pub fn MapError.message(self) -> Text {
     :splits(landmark) => "more than one stretch flows from {landmark}"
     :circles(landmark) => "the river below {landmark} runs in a circle"
     :two_main_branches(river, landmark) => "two branches at {landmark} are both called {river}"
+    :wrong_mouths(found, stated) => {
+      mouths = found.size.with_noun("mouth", "mouths")
+      "the map has {mouths} ({found.join(", ")}), but --mouths is {stated}"
+    }
   }
 }
 
@@ -45,6 +50,16 @@ fn check_main_branches(network: Network) {
     if top.inflows.count(id => network.stretches[id].is_same_river(stretch)) > 1 {
       fail MapError.two_main_branches(stretch.river, top.name)
     }
+  }
+}
+
+// A misspelt landmark cuts off the river above it, which then has a mouth of its own.
+fn check_mouths(network: Network, stated: Int) {
+  claim succeeds == (mouth_count(network) == stated)
+
+  mouths = network.landmarks.filter(landmark => landmark.outflow is none)
+  if mouths.size != stated {
+    fail MapError.wrong_mouths(mouths.map(mouth => mouth.name), stated)
   }
 }
 
@@ -80,12 +95,17 @@ fn build(rows: [Row]) -> Network {
   network
 }
 
-pub fn read(text: Str) -> Network {
-  claim if succeeds { has_one_main_branch(result) }
+// `mouths` is how many separate river systems the map should have.
+pub fn read(text: Str, mouths: Int) -> Network {
+  claim if succeeds {
+    has_one_main_branch(result) and mouth_count(result) == mouths
+  }
 
   rows = csv.decode<Row>(text, ',', csv.RecordOptions { trim_cells: true }) catch e {
     fail MapError.malformed("{e}")
   }
 
-  build(rows)
+  network = build(rows)
+  check_mouths(network, mouths)
+  network
 }

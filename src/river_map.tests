@@ -1,13 +1,14 @@
 import ./sample
 
-fn read_rows(rows: Str) -> Network { read("river,from,to,metres\n{rows}") }
+fn read_rows(rows: Str, mouths: Int = 1) -> Network { read("river,from,to,metres\n{rows}", mouths) }
 
 fn Network.flows(self, from: Str, to: Str) -> Bool {
   @is_at_or_above(@find(from) else panic("no {from}"), @find(to) else panic("no {to}"))
 }
 
 test "rows join up in any order, and names in any case" {
-  network = read_rows("Otter,Étang,FORK,50\nAlder, fork ,quay,70\nAlder,weir,fork,60\nWye,a,b,1")
+  network =
+    read_rows("Otter,Étang,FORK,50\nAlder, fork ,quay,70\nAlder,weir,fork,60\nWye,a,b,1", mouths: 2)
   expect network.stretches.map(stretch => Int(stretch.metres)).sorted() == [1, 50, 60, 70]
   expect network.flows("étang", "quay") and network.flows("weir", "weir")
   expect not network.flows("quay", "weir") and not network.flows("weir", "étang")
@@ -43,14 +44,14 @@ test "whichever cells have stray quotes, a map is refused or has a stretch for e
     cells[at] = each("\"", "\"{cells[at]}", "{cells[at]}\"")
   }
 
-  network = read(cells.chunks(4).map(row => row.join(",")).join("\n")) catch _ { return }
+  network = read(cells.chunks(4).map(row => row.join(",")).join("\n"), mouths: 1) catch _ { return }
   expect network.stretches.size == 3
 }
 
 test "whichever landmark is misspelt, a map is refused or keeps all its forks" {
   var rows = sample.map.lines().map(line => line.split(',').map(cell => "{cell}"))
   rows[each(1..rows.size)][each(1, 2)] = "slip"
-  network = read(rows.map(row => row.join(",")).join("\n")) catch _ { return }
+  network = read(rows.map(row => row.join(",")).join("\n"), mouths: 1) catch _ { return }
   expect network.landmarks.count(landmark => landmark.inflows.size > 1) == 2
 }
 
@@ -59,8 +60,14 @@ test "each refusal says what to mend" {
     ("", "there are no stretches"),
     ("A,x,x,1", "the river below x runs in a circle"),
     ("A,f,m,1\nA,x,f,1\nA,y,f,1", "two branches at f are both called A"),
+    ("A,a,z,1\nB,b,Y,1\nC,c,Z,1\nD,d,a,1", "the map has 2 mouths (z, Y), but --mouths is 1"),
   )
   expect read_rows(rows) fails error and error.message() == message
+}
+
+test "a map's other refusals come before the count of its mouths" {
+  rows = each("", "A,x,y,0", "A,x,y,1\nB,x,z,1", "A,x,x,1", "A,f,m,1\nA,x,f,1\nA,y,f,1")
+  expect read_rows(rows, mouths: 9) fails error and error is not :wrong_mouths(_, _)
 }
 
 type Letter = Int where 0 <= it <= 5
@@ -92,7 +99,19 @@ fn is_branching_river(links: [Link]) -> Bool {
   not links.is_empty()
 }
 
-test "a map is accepted just if it's a branching river, and then has exactly its rows" (
+// The landmarks that links flow to and none flows from, as each is first written under `to`.
+fn mouths_of(links: [Link]) -> List<Text> {
+  var mouths = Map<Letter, Text>()
+  for link in links {
+    if links.all(other => other.from.letter != link.to.letter) and not mouths.has(link.to.letter) {
+      mouths[link.to.letter] = link.to.text()
+    }
+  }
+
+  mouths.values()
+}
+
+test "a map is accepted just if it's a branching river with its stated mouths, and has its rows" (
   drawn: List<Link>,
 ) {
   // Few long lists are rivers, so each link is tried on top of those that were accepted before it.
@@ -100,13 +119,20 @@ test "a map is accepted just if it's a branching river, and then has exactly its
   for link in drawn {
     links.push(link)
     rows = links.map(row => "{row.river.text()},{row.from.text()},{row.to.text()},{row.metres}")
+    mouths = mouths_of(links)
     if not is_branching_river(links) {
-      expect read_rows(rows.join("\n")) fails _
+      expect read_rows(rows.join("\n"), mouths.size) fails error
+        and error is not :wrong_mouths(_, _)
       _ = links.pop()
       continue
     }
 
-    network = read_rows(rows.join("\n"))
+    for stated in [mouths.size - 1, mouths.size + 1] {
+      expect read_rows(rows.join("\n"), stated) fails error
+        and error == :wrong_mouths(mouths, stated)
+    }
+
+    network = read_rows(rows.join("\n"), mouths.size)
     loaded = network.stretches.map(stretch => {
       (top, bottom) = (network.landmarks[stretch.top], network.landmarks[stretch.bottom])
       "{stretch.river},{top.name},{bottom.name},{stretch.metres}".lower_ascii()

@@ -20,7 +20,7 @@ pub const map = """
   Drain,pipe,pool,50
   """
 
-pub fn river() -> Network { river_map.read(map) }
+pub fn river() -> Network { river_map.read(map, mouths: 1) }
 
 pub fn landmark(name: Str) -> LandmarkId { river().find(name) else panic("no {name}") }
 
