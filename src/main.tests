@@ -377,6 +377,35 @@ test "--mouths lets a map hold separate river systems" with scenarios {
   })
 }
 
+test "ditto marks in an ignored column, or in its heading, don't swallow a stretch" with scenarios {
+  in_cells = """
+    river,from,to,metres,owner
+    Alder,source,weir,2500,council
+    Alder,weir,fork,1400,council
+    Alder,fork,mill,800,council
+    Alder,mill,quay,1200,"
+    Otter Brook,spring,otter-pool,900,trust
+    Otter Brook,otter-pool,fork,600,"
+
+    """
+  in_heading = """
+    river,from,to,metres,"
+    Otter Brook,otter-pool,fork,600,"
+    Alder,weir,fork,1400,council
+    Alder,fork,mill,800,council
+
+    """
+  (map, column, line) = each((in_cells, "owner", 5), (in_heading, "column 5", 1))
+  with_log("2027-01-04 mill up 1km L 5\n", () => {
+    write_file("river.csv", map)
+    expect run_command("report river.csv log --today 2027-01-09 --top 1") == CommandResult {
+      exit_code: 2,
+      stderr: "riverbank: river.csv: {column}: "
+        + "can't have a line break (is there a stray quote?), on line {line}\n",
+    }
+  })
+}
+
 test "a gap can end between landmarks, and --days says what's overdue" with scenarios {
   with_log("2027-01-07 b up 30m R 0\n2027-01-07 a down 100m R 0\n2027-01-09 a down 70m L 0", () => {
     write_file("map", "river,from,to,metres\nA,a,b,100")
