@@ -36,15 +36,19 @@ test "whichever cells have stray quotes, a map is refused or has a stretch for e
   var cells = each(
     "river from to metres  A a b 1  A b c 2  B d c 3",
     "from to river metres  a b A 1  b c A 2  d c B 3",
+    "river from to metres owner  A a b 1 x  A b c 2 y  B d c 3 z",
+    "owner river from to metres  x A a b 1  y A b c 2  z B d c 3",
   )
     .words()
     .map(cell => "{cell}")
   for _ in 0..2 {
-    at = each(4..16)
+    at = each(0..cells.size)
     cells[at] = each("\"", "\"{cells[at]}", "{cells[at]}\"")
   }
 
-  network = read(cells.chunks(4).map(row => row.join(",")).join("\n"), mouths: 1) catch _ { return }
+  lines = cells.chunks(cells.size / 4).map(row => row.join(","))
+  text = lines[..3].join("\n") + each("\n", "\r\n", "\r") + lines[3]
+  network = read(text, mouths: 1) catch _ { return }
   expect network.stretches.size == 3
 }
 
