@@ -1,7 +1,6 @@
 # Notes
 
 ## Open questions
-- **May the map's other columns hold line breaks?** They may, as a spreadsheet's notes do. But two stray quotes there, such as ditto marks typed by hand, look just the same, and the rows between them are lost with no complaint. Refusing line breaks would catch that, and refuse such notes.
 - **Is a landmark that the walker never reached evidence?** It is, as where they were heading: `mill up 1km via source` takes the source's branch. The alternative is to count only those within the distance walked.
 - **Should a report for an earlier `--today` leave out later walks?** They're treated as mistyped dates, so they're in its totals, as unplaced, and it exits with 1. Leaving them out would suit a look back, but could hide a wrong year.
 - **What should happen when the two readers disagree?** The spec says only that entries are compared. Either reader could be the wrong one, so the lines are listed and no report is printed.
@@ -17,7 +16,7 @@
 4. An upstream walk is never put on a branch of a fork without a landmark that shows it went there.
 5. Bank that nobody has visited lately is never hidden, and bank that somebody has is never called overdue.
 6. No report comes from a log that the old reader and the new one read differently.
-7. A report is only made from a map with the stated number of mouths.
+7. A report is only made from a map with the stated number of mouths, and with every stretch that was written in it.
 
 ## Other rules
 - Two identical lines are two walks, and the bags of both count.
@@ -30,7 +29,8 @@
 - A visit exactly `--days` ago is still recent. A walk with no bags is a visit.
 - A length of bank runs on past landmarks and forks while the river keeps its name, and ends where the name does. So a map is refused if two branches of a fork both have the name of the river below.
 - Equal lengths are listed from the rivers nearest a mouth, counting stretches, then left bank first, then lowest first. Rivers that are equally near go by the order of the map's rows, compared from the mouth up.
-- A map may hold other columns, which are ignored. One with a circle or no stretches is refused. So is one with a repeated heading, a row of the wrong length, a line that ends in CR alone, or a line break in a river's or a landmark's name.
+- A map with a circle or no stretches is refused. So is one with a repeated heading, a row of the wrong length, or a line that ends in CR alone.
+- A line break in a map's cell is an LF or a CR. It's reported ahead of any mistake in the cells' values, with its column's heading, or else that column's number.
 - A map's mouths are counted after its other checks. A refusal names them in the order that they first appear under `to`, as they're spelt there.
 - The Python module stores a walk without a note, and refuses one that has one. If the disk fills, it fails and leaves the log's lines as they were. It doesn't wait for the disk, so a power cut can lose the latest walks.
 - Files are UTF-8. A log's lines may end in LF, CR LF or CR. Only ASCII spaces part its words, so a line with just a no-break space on it is listed as unreadable.

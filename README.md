@@ -68,6 +68,8 @@ A CSV file such as `demo/river.csv`, with the columns `river,from,to,metres` and
 
 A map has exactly one mouth: a landmark that stretches flow to and none flows from. If yours has separate river systems, give their number with `--mouths`. A map with any other number is refused, and the message names every mouth. That catches a misspelt landmark, which cuts off the river above it. But a slip that spells another real landmark can still go unnoticed.
 
+Other columns are ignored. No cell may have a line break, not even a heading or a cell of those columns, because two stray quotes, such as ditto marks, make one cell of all the rows between them. This refuses a spreadsheet's wrapped notes too, so put each note on one line.
+
 ## What's proved, and what's tested
 Proved, for every network and every entry, whenever the program gets as far as an answer:
 - **Opposite walks match.** The left going up is always the right going down, and the other way round. When a walk up to a landmark and the walk back from it are both placed, they cover the same parts of the same stretches. A walk up that ends between landmarks covers the same as the walk back to its start from the upper one, less the part that it didn't reach.

@@ -7,20 +7,18 @@ import unicode { name_key }
 import ./network { LandmarkId, Network, has_one_main_branch, mouth_count }
 import ./shorthand { Distance }
 
-// Two stray quotes, such as ditto marks, make one cell of all the rows between them.
-type OneLine = Text where not it.has('\n'), "can't have a line break (is there a stray quote?)"
-
 // The log has no way to write a name with a space or a # in it.
-type LandmarkName = OneLine
+type LandmarkName = Text
   where it.words().count() == 1 and not it.has('#'), "must be one word, with no #"
 
-type RiverName = OneLine where not it.is_blank(), "can't be blank"
+type RiverName = Text where not it.is_blank(), "can't be blank"
 
 data Row { river: RiverName, from: LandmarkName, to: LandmarkName, metres: Distance }
 Row is csv.Csv
 
 pub type MapError =
   | malformed(Text)
+  | line_break(column: Text, line: Int)
   | empty
   | splits(landmark: Text)
   | circles(landmark: Text)
@@ -30,6 +28,8 @@ pub type MapError =
 pub fn MapError.message(self) -> Text {
   match self {
     :malformed(reason) => reason
+    :line_break(column, line) =>
+      "{column}: can't have a line break (is there a stray quote?), on line {line}"
     :empty => "there are no stretches"
     :splits(landmark) => "more than one stretch flows from {landmark}"
     :circles(landmark) => "the river below {landmark} runs in a circle"
@@ -38,6 +38,22 @@ pub fn MapError.message(self) -> Text {
       mouths = found.size.with_noun("mouth", "mouths")
       "the map has {mouths} ({found.join(", ")}), but --mouths is {stated}"
     }
+  }
+}
+
+// Two stray quotes, such as ditto marks, make one cell of all the rows between them.
+fn check_line_breaks(text: Str) {
+  var reader = csv.reader(text, ','), headings = List<Text>()
+
+  // Text that isn't CSV is left for `csv.decode` to refuse.
+  while reader.next() catch _ { false } {
+    if reader.row.find_where(cell => cell.has('\n') or cell.has('\r')) is some(at) {
+      heading = headings.get(at)?.trim() else ""
+      column = if heading.is_empty() { "column {at + 1}" } else { "{heading}" }
+      fail MapError.line_break(column, reader.line)
+    }
+
+    if headings.is_empty() { headings = reader.row }
   }
 }
 
@@ -101,6 +117,7 @@ pub fn read(text: Str, mouths: Int) -> Network {
     has_one_main_branch(result) and mouth_count(result) == mouths
   }
 
+  check_line_breaks(text)
   rows = csv.decode<Row>(text, ',', csv.RecordOptions { trim_cells: true }) catch e {
     fail MapError.malformed("{e}")
   }

@@ -29,7 +29,28 @@ test "a bad cell is refused" {
 }
 
 test "ditto marks for a river's name don't swallow a stretch" {
-  expect read_rows("Alder,source,weir,5\n\",weir,fork,4\n\",fork,mill,3") fails :malformed(_)
+  expect read_rows("Alder,source,weir,5\n\",weir,fork,4\n\",fork,mill,3") fails :line_break(
+    "river",
+    3,
+  )
+}
+
+test "a line break is refused at the line where its row begins, whatever else is wrong there" {
+  (rows, column, line) = each(
+    ("A,a,b,1,\"steep\nand muddy\",", "note", 2),
+    ("\nA,a,b,1,,\r\n\r\nB,c,b,1,\"\r\n\",", "note", 5),
+    ("A,a,b,1,,\"x\ry\"", "column 6", 2),
+    ("A,a,b,1,,,\"\n\"", "column 7", 2),
+    ("A,a,b,\"1\n\",,", "metres", 2),
+    ("A,a,b,1,\",\nB,c,b,1,,\"", "note", 2),
+    ("A,a,b,1,,\"\nB,c,b,1,,\"\nC,d,b,1,,\"", "column 6", 2),
+  )
+  expect read("river,from,to,metres, note ,\n{rows}", mouths: 1) fails error
+    and error == :line_break(column, line)
+}
+
+test "a quote that's never closed is refused too" {
+  expect read_rows("A,a,b,1\n\",c,b,1\nB,d,b,1") fails :malformed("a quote isn't closed, on line 3")
 }
 
 test "whichever cells have stray quotes, a map is refused or has a stretch for each line" {
