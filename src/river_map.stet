@@ -41,12 +41,32 @@ pub fn MapError.message(self) -> Text {
   }
 }
 
+spec fn is_unwrapped(rows: [List<List<u8>>]) -> Bool {
+  every row in rows {
+    every cell in row { not cell.has('\n') and not cell.has('\r') }
+  }
+}
+
 // Two stray quotes, such as ditto marks, make one cell of all the rows between them.
 fn check_line_breaks(text: Str) {
+  spec body = csv.without_bom(text, true)
+  spec no_limit = csv.reader(text, ',').max_cells
+  claim if succeeds and csv.is_table(body, ',', no_limit) { is_unwrapped(csv.table_of(body, ',')) }
+
   var reader = csv.reader(text, ','), headings = List<Text>()
 
   // Text that isn't CSV is left for `csv.decode` to refuse.
   while reader.next() catch _ { false } {
+    invariant not reader.is_exact() and not reader.has_failed() and reader.separator_byte() == ','
+    invariant reader.names.is_empty() and reader.max_cells == no_limit
+    invariant if csv.is_table(body, ',', no_limit) {
+      csv.is_table(reader.remaining(), ',', no_limit)
+    }
+
+    invariant if is_unwrapped(csv.table_of(reader.remaining(), ',')) {
+      is_unwrapped(csv.table_of(body, ','))
+    }
+
     if reader.row.find_where(cell => cell.has('\n') or cell.has('\r')) is some(at) {
       heading = headings.get(at)?.trim() else ""
       column = if heading.is_empty() { "column {at + 1}" } else { "{heading}" }
@@ -116,6 +136,8 @@ pub fn read(text: Str, mouths: Int) -> Network {
   claim if succeeds {
     has_one_main_branch(result) and mouth_count(result) == mouths
   }
+
+  claim if succeeds { is_unwrapped(csv.table_of(csv.without_bom(text, true), ',')) }
 
   check_line_breaks(text)
   rows = csv.decode<Row>(text, ',', csv.RecordOptions { trim_cells: true }) catch e {
