@@ -437,6 +437,45 @@ test "--walks shows where each walk went" with scenarios {
   })
 }
 
+test "a regular's bags are spread over their whole route" with scenarios {
+  weeks = List.filled_by(52, week => sample.today.plus_days(-7 * (week + 1)) else panic("a date"))
+  with_log(weeks.reversed().map(date => "{date} weir down 1km L 1\n").join(""), () => {
+    write_file(
+      "map",
+      """
+        river,from,to,metres
+        Alder,weir,bridge,400
+        Alder,bridge,mill,300
+        Alder,mill,quay,300
+
+        """,
+    )
+    expect run_command("report map log --today 2027-01-09 --top 1") == CommandResult {
+      stdout: """
+        Cleanups up to 2027-01-09
+        Walks: 52
+        Bags: 52, with 0 unplaced
+        Bank covered: 1,000 m of 2,000 m
+
+        Bags per stretch (left and right are looking downstream)
+        river  from    to      length  left covered  right covered   bags
+        Alder  weir    bridge   400 m         400 m            0 m  20.80
+        Alder  bridge  mill     300 m         300 m            0 m  15.60
+        Alder  mill    quay     300 m         300 m            0 m  15.60
+
+        Overdue after 90 days: 1,000 m, longest 1 of 1
+         length  river  bank   from  to
+        1,000 m  Alder  right  weir  quay
+
+        Never visited: 1,000 m, longest 1 of 1
+         length  river  bank   from  to
+        1,000 m  Alder  right  weir  quay
+
+        """,
+    }
+  })
+}
+
 type Days = Int where 0 <= it <= 3
 type Top = Int where 1 <= it <= 20
 
