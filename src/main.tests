@@ -476,6 +476,47 @@ test "a regular's bags are spread over their whole route" with scenarios {
   })
 }
 
+type Figure = Decimal(2)
+type Repeats = Int where 1 <= it <= 20
+
+fn hundredths(printed: Str) -> Int {
+  (Figure.read(printed.replace(",", "")) else panic("{printed} isn't a number")).units
+}
+
+test "however often a walk is repeated, its printed bags add up and follow the distance" (
+  lengths: [shorthand.Distance; 3],
+  metres: shorthand.Distance,
+  bags: shorthand.Bags,
+  is_up: Bool,
+  repeats: Repeats,
+) with scenarios {
+  // Whichever way it goes, the walk meets the stretches in the order of `lengths`.
+  rows = List.filled_by(3, at => {
+    ends = if is_up { "{at + 1},{at}" } else { "{at},{at + 1}" }
+    "A,{ends},{lengths[at]}\n"
+  })
+
+  walk = "2027-01-09 0 {if is_up { "up" } else { "down" }} {metres}m L {bags}\n"
+  with_log(walk.repeat(repeats), () => {
+    write_file("map", "river,from,to,metres\n" + rows.join(""))
+    output = run_command("report map log --today 2027-01-09").stdout
+    lines = output.lines().map(line => line.words().list())
+    ["Bags:", total, "with", unplaced, "unplaced"] = lines[2] else panic("no summary")
+    var shares = lines[7..10].map(words => hundredths(words[words.size - 1]))
+    if is_up { shares.reverse() }
+    shares.push(hundredths(unplaced))
+    expect shares.sum() == 100 * bags * repeats and hundredths(total) == shares.sum()
+
+    var left: Int = metres
+    for at, share in shares {
+      part = if at < 3 { min(lengths[at], left) } else { left }
+      left -= part
+      error = i128(share) * metres - i128(100 * bags * repeats) * part
+      expect -repeats * metres < error < repeats * metres
+    }
+  })
+}
+
 type Days = Int where 0 <= it <= 3
 type Top = Int where 1 <= it <= 20
 

@@ -44,17 +44,22 @@ spec fn share_of(stretch: Int, pieces: [Piece], shares: [Int]) -> Int {
 }
 
 // The shares are the walk's own bags, and none is unplaced unless some of the distance is. Each
-// piece's share is within one bag of its part of the distance.
+// share, placed or not, is less than a hundredth of a bag from its part of the distance.
 spec fn is_shared_by_distance(entry: Entry, pieces: [Piece], shares: Shares) -> Bool {
   is_whole = shares.placed.sum() + shares.unplaced == entry.bags
     and shares.unplaced >= 0
     and (shares.unplaced == 0 or length_of(pieces) < entry.metres)
 
-  is_whole and shares.placed.size == pieces.size and every at, piece in pieces {
-    -entry.metres
-      < shares.placed[at] * entry.metres - entry.bags * (piece.span.to - piece.span.from)
-      < entry.metres
-  }
+  is_whole
+    and is_fair(entry, entry.metres - length_of(pieces), shares.unplaced)
+    and shares.placed.size == pieces.size
+    and every at, piece in pieces {
+      is_fair(entry, piece.span.to - piece.span.from, shares.placed[at])
+    }
+}
+
+spec fn is_fair(entry: Entry, metres: Int, share: Int) -> Bool {
+  -entry.metres < 100 * (share * entry.metres - entry.bags * metres) < entry.metres
 }
 
 // Shares whole bags by distance. The pieces are in the same order whichever way they were walked,
