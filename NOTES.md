@@ -5,18 +5,18 @@
 - **Should a report for an earlier `--today` leave out later walks?** They're treated as mistyped dates, so they're in its totals, as unplaced, and it exits with 1. Leaving them out would suit a look back, but could hide a wrong year.
 - **What should happen when the two readers disagree?** The spec says only that entries are compared. Either reader could be the wrong one, so the lines are listed and no report is printed.
 - **Does a walk that can't be followed to its end count at all?** The part before the unresolved fork, or before the end of the map, counts as visited. The rest is listed for someone to fix, with its share of the bags. So `400km` written for `400m` marks the bank as visited all the way to the mouth, until that line is mended. The alternative is to place none of it.
-- **How do a walk's bags divide among its stretches?** The log doesn't say where each was filled, so they are shared by distance, in whole bags. The rounding doesn't even out: 100 one-bag walks over two equal lengths put all 100 on the lower. The alternative is to report fractions of a bag.
 - **When is a bank overdue?** After 90 days without a visit, unless `--days` says otherwise.
 - **Can a river split on its way down, as around an island?** The spec speaks only of forks met going upstream, so such a map is refused.
 
 ## Rules that must always hold
 1. The same bank, walked in opposite directions, lands on the same stretch and the same side.
 2. A metre of bank counts once toward the distance covered, however many walks overlap there.
-3. Every bag counts exactly once: on one stretch, or as unplaced.
+3. Every bag counts exactly once: the stretches' printed bags and the unplaced ones add up exactly to the bags on the log's readable lines.
 4. An upstream walk is never put on a branch of a fork without a landmark that shows it went there.
 5. Bank that nobody has visited lately is never hidden, and bank that somebody has is never called overdue.
 6. No report comes from a log that the old reader and the new one read differently.
 7. A report is only made from a map with the stated number of mouths, and with every stretch that was written in it.
+8. Each share of a walk is less than a hundredth of a bag from its part of the distance, whichever way it was walked.
 
 ## Other rules
 - Two identical lines are two walks, and the bags of both count.
@@ -25,7 +25,8 @@
 - A line that neither reader can read is listed, and its bags aren't in any total. `compare` counts it as agreement.
 - A walk isn't placed at all if it's dated after the report, names a landmark that isn't on the map, or names one that's neither its start nor ahead of it. Its bags are unplaced.
 - Only landmarks are evidence at a fork. A river's name isn't, nor a distance that fits just one branch. Landmarks on different branches stop the walk at that fork.
-- Bags left over from sharing go to the largest remainders. A tie goes to the lowest stretch, and to the unplaced distance last.
+- Hundredths left over from sharing a walk's bags go to the largest remainders. A tie goes to the lowest stretch, and to the unplaced distance last.
+- The `bags` columns always show two decimals. The summary and "Needs attention" show two only where the figure isn't whole, and only exactly one is `1 bag`.
 - A visit exactly `--days` ago is still recent. A walk with no bags is a visit.
 - A length of bank runs on past landmarks and forks while the river keeps its name, and ends where the name does. So a map is refused if two branches of a fork both have the name of the river below.
 - Equal lengths are listed from the rivers nearest a mouth, counting stretches, then left bank first, then lowest first. Rivers that are equally near go by the order of the map's rows, compared from the mouth up.

@@ -20,13 +20,13 @@ Bags: 30, with 1 unplaced
 Bank covered: 4,600 m of 14,800 m
 
 Bags per stretch (left and right are looking downstream)
-river        from        to           length  left covered  right covered  bags
-Alder        source      weir        2,500 m           0 m            0 m     0
-Alder        weir        fork        1,400 m       1,400 m            0 m     6
-Alder        fork        mill          800 m         800 m          800 m    14
-Alder        mill        quay        1,200 m           0 m        1,200 m     7
-Otter Brook  spring      otter-pool    900 m           0 m            0 m     0
-Otter Brook  otter-pool  fork          600 m         400 m            0 m     2
+river        from        to           length  left covered  right covered   bags
+Alder        source      weir        2,500 m           0 m            0 m   0.00
+Alder        weir        fork        1,400 m       1,400 m            0 m   6.00
+Alder        fork        mill          800 m         800 m          800 m  13.20
+Alder        mill        quay        1,200 m           0 m        1,200 m   7.80
+Otter Brook  spring      otter-pool    900 m           0 m            0 m   0.00
+Otter Brook  otter-pool  fork          600 m         400 m            0 m   2.00
 
 Overdue after 90 days: 11,600 m, longest 3 of 5
  length  river        bank   from    to
@@ -43,6 +43,8 @@ Never visited: 10,200 m, longest 3 of 5
 Needs attention
 line 6  200 m and 1 bag unplaced: no landmark says which branch was taken at fork
 ```
+
+The log doesn't say where each bag was filled, so a walk's bags are shared by distance, in hundredths of a bag. These shares are estimates from distance. A stretch's figure is their exact sum.
 
 | Option | Meaning |
 |-|-|
@@ -76,7 +78,7 @@ Proved, for every network and every entry, whenever the program gets as far as a
 - **A walk is followed from its own start, without a break.** Going up, it's only cut short where the map ends or no branch has evidence, and going down, only at a mouth. If any of its distance isn't placed, it's given a reason. None of it is placed if it's dated after the report, or names a landmark that's unknown or off its way. That the reason is the right one is only tested.
 - **No branch without evidence.** An upstream walk is only put on a branch of a fork if its entry names a landmark up that branch, and none up any other.
 - **The map has the stated number of mouths.** A report is only made from a network with as many as `--mouths` says. The refusal's message, and that the other refusals come first, are only tested.
-- **Every bag counts once.** The stretches' bags and the unplaced ones add up to those on the log's readable lines. A stretch gets just the shares of the walks on it, and each share is less than one bag from its part of the distance. Which stretch gets an odd bag is only tested.
+- **Every bag counts once.** The stretches' bags and the unplaced ones add up to those on the log's readable lines. A stretch gets just the shares of the walks on it, and each share, placed or not, is less than a hundredth of a bag from its part of the distance, whichever way it was walked. Which share gets an odd hundredth, and that the printed figures add up too, are only tested.
 - **Overlaps count once.** The distance covered on a stretch's bank is the number of its metres that any readable line's walk was placed on. Adding those up for the summary is only tested.
 - **Overdue bank is never hidden, and visited bank is never called overdue.** A metre of any stretch is in the overdue lengths just if no walk was placed there in the last `--days` days, counting a visit exactly that long ago. It's in the never-visited lengths just if none was at all.
 - **Lengths are whole, and in order.** No two in a list overlap or touch on the same river's bank, and a river runs on for as long as it keeps its name. The longest come first, and equal ones go by river, then left bank first, then lowest first. The order of the rivers themselves is only tested.

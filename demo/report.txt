@@ -4,13 +4,13 @@ Bags: 30, with 1 unplaced
 Bank covered: 4,600 m of 14,800 m
 
 Bags per stretch (left and right are looking downstream)
-river        from        to           length  left covered  right covered  bags
-Alder        source      weir        2,500 m           0 m            0 m     0
-Alder        weir        fork        1,400 m       1,400 m            0 m     6
-Alder        fork        mill          800 m         800 m          800 m    14
-Alder        mill        quay        1,200 m           0 m        1,200 m     7
-Otter Brook  spring      otter-pool    900 m           0 m            0 m     0
-Otter Brook  otter-pool  fork          600 m         400 m            0 m     2
+river        from        to           length  left covered  right covered   bags
+Alder        source      weir        2,500 m           0 m            0 m   0.00
+Alder        weir        fork        1,400 m       1,400 m            0 m   6.00
+Alder        fork        mill          800 m         800 m          800 m  13.20
+Alder        mill        quay        1,200 m           0 m        1,200 m   7.80
+Otter Brook  spring      otter-pool    900 m           0 m            0 m   0.00
+Otter Brook  otter-pool  fork          600 m         400 m            0 m   2.00
 
 Overdue after 90 days: 11,600 m, longest 3 of 5
  length  river        bank   from    to

@@ -121,14 +121,14 @@ test "a report has each stretch's bags, the longest gaps, and what couldn't be p
         Bank covered: 1,320 m of 3,600 m
 
         Bags per stretch (left and right are looking downstream)
-        river  from    to    length  left covered  right covered  bags
-        Alder  source  weir   500 m           0 m            0 m     0
-        Alder  weir    fork   400 m           0 m          400 m     5
-        Alder  fork    mill   300 m         300 m          300 m    15
-        Alder  mill    quay   200 m           0 m          200 m     2
-        Otter  spring  pool   250 m           0 m            0 m     0
-        Otter  pool    fork   100 m           0 m          100 m     4
-        Drain  pipe    pool    50 m           0 m           20 m     0
+        river  from    to    length  left covered  right covered   bags
+        Alder  source  weir   500 m           0 m            0 m   0.00
+        Alder  weir    fork   400 m           0 m          400 m   4.45
+        Alder  fork    mill   300 m         300 m          300 m  15.33
+        Alder  mill    quay   200 m           0 m          200 m   2.22
+        Otter  spring  pool   250 m           0 m            0 m   0.00
+        Otter  pool    fork   100 m           0 m          100 m   3.67
+        Drain  pipe    pool    50 m           0 m           20 m   0.33
 
         Overdue after 90 days: 2,880 m, longest 3 of 8
         length  river  bank   from    to
@@ -177,7 +177,7 @@ test "notes and blank lines count toward a line's number" with scenarios {
   with_log("# January\n\n2027-01-03 mill down 400m L 4\n\noops", () => {
     expect run_command("report map log --today 2027-01-09 --walks").stdout.ends_with("""
       line  river  bank  from  to    bags
-         3  Alder  left  mill  quay     2
+         3  Alder  left  mill  quay  2.00
 
       Needs attention
       line 3  200 m and 2 bags unplaced: the map ends at quay
@@ -361,8 +361,8 @@ test "--mouths lets a map hold separate river systems" with scenarios {
 
         Bags per stretch (left and right are looking downstream)
         river       from  to      length  left covered  right covered  bags
-        Alder       mill  quay   1,200 m           0 m          600 m     5
-        Birch Beck  tarn  beach    500 m         500 m            0 m     2
+        Alder       mill  quay   1,200 m           0 m          600 m  5.00
+        Birch Beck  tarn  beach    500 m         500 m            0 m  2.00
 
         Overdue after 90 days: 2,300 m, longest 1 of 3
          length  river  bank  from  to
@@ -427,11 +427,11 @@ test "--walks shows where each walk went" with scenarios {
     expect run_command("report map log --today 2027-01-09 --walks").stdout.ends_with("""
       Where each walk was placed
       line  river  bank   from             to                bags
-         1  Drain  right  20 m above pool  pool                 0
-         1  Otter  right  pool             fork                 2
-         1  Alder  right  fork             mill                 5
-         2  Otter  right  pool             fork                 2
-         2  Alder  right  fork             250 m above mill     1
+         1  Drain  right  20 m above pool  pool              0.33
+         1  Otter  right  pool             fork              1.67
+         1  Alder  right  fork             mill              5.00
+         2  Otter  right  pool             fork              2.00
+         2  Alder  right  fork             250 m above mill  1.00
 
       """)
   })
@@ -470,6 +470,118 @@ test "a regular's bags are spread over their whole route" with scenarios {
         Never visited: 1,000 m, longest 1 of 1
          length  river  bank   from  to
         1,000 m  Alder  right  weir  quay
+
+        """,
+    }
+  })
+}
+
+test "a column of bags always has two decimals, and a sentence only if it isn't whole"
+    with scenarios {
+  log = """
+    2027-01-02 weir down 300m L 1
+    2027-01-03 quay up 300m R 1
+    2027-01-04 mill down 200m R 1
+    2027-01-05 mill down 200m R 2
+    2027-01-06 bridge down 300m R 1
+    2027-01-07 bridge up 150m L 0
+
+    """
+  with_log(log, () => {
+    write_file(
+      "map",
+      """
+        river,from,to,metres
+        Alder,weir,bridge,100
+        Alder,bridge,mill,100
+        Alder,mill,quay,100
+
+        """,
+    )
+    expect run_command("report map log --today 2027-01-09 --top 1 --walks") == CommandResult {
+      exit_code: 1,
+      stdout: """
+        Cleanups up to 2027-01-09
+        Walks: 6
+        Bags: 6, with 1.83 unplaced
+        Bank covered: 600 m of 600 m
+
+        Bags per stretch (left and right are looking downstream)
+        river  from    to      length  left covered  right covered  bags
+        Alder  weir    bridge   100 m         100 m          100 m  0.66
+        Alder  bridge  mill     100 m         100 m          100 m  0.99
+        Alder  mill    quay     100 m         100 m          100 m  2.52
+
+        Overdue after 90 days: none
+
+        Never visited: none
+
+        Where each walk was placed
+        line  river  bank   from    to      bags
+           1  Alder  left   weir    bridge  0.33
+           1  Alder  left   bridge  mill    0.33
+           1  Alder  left   mill    quay    0.34
+           2  Alder  left   weir    bridge  0.33
+           2  Alder  left   bridge  mill    0.33
+           2  Alder  left   mill    quay    0.34
+           3  Alder  right  mill    quay    0.50
+           4  Alder  right  mill    quay    1.00
+           5  Alder  right  bridge  mill    0.33
+           5  Alder  right  mill    quay    0.34
+           6  Alder  right  weir    bridge  0.00
+
+        Needs attention
+        line 3  100 m and 0.50 bags unplaced: the map ends at quay
+        line 4  100 m and 1 bag unplaced: the map ends at quay
+        line 5  100 m and 0.33 bags unplaced: the map ends at quay
+        line 6  50 m and 0 bags unplaced: the map ends at weir
+
+        """,
+    }
+  })
+}
+
+test "the largest distance and count of bags are shared exactly" with scenarios {
+  log = """
+    2027-01-04 source down 999999999m L 999999999
+
+    """
+  with_log(log, () => {
+    write_file("map", demo_map)
+    expect run_command("report map log --today 2027-01-09 --top 1 --walks") == CommandResult {
+      exit_code: 1,
+      stdout: """
+        Cleanups up to 2027-01-09
+        Walks: 1
+        Bags: 999,999,999, with 999,994,099 unplaced
+        Bank covered: 5,900 m of 14,800 m
+
+        Bags per stretch (left and right are looking downstream)
+        river        from        to           length  left covered  right covered      bags
+        Alder        source      weir        2,500 m       2,500 m            0 m  2,500.00
+        Alder        weir        fork        1,400 m       1,400 m            0 m  1,400.00
+        Alder        fork        mill          800 m         800 m            0 m    800.00
+        Alder        mill        quay        1,200 m       1,200 m            0 m  1,200.00
+        Otter Brook  spring      otter-pool    900 m           0 m            0 m      0.00
+        Otter Brook  otter-pool  fork          600 m           0 m            0 m      0.00
+
+        Overdue after 90 days: 8,900 m, longest 1 of 3
+         length  river  bank   from    to
+        5,900 m  Alder  right  source  quay
+
+        Never visited: 8,900 m, longest 1 of 3
+         length  river  bank   from    to
+        5,900 m  Alder  right  source  quay
+
+        Where each walk was placed
+        line  river  bank  from    to        bags
+           1  Alder  left  source  weir  2,500.00
+           1  Alder  left  weir    fork  1,400.00
+           1  Alder  left  fork    mill    800.00
+           1  Alder  left  mill    quay  1,200.00
+
+        Needs attention
+        line 1  999,994,099 m and 999,994,099 bags unplaced: the map ends at quay
 
         """,
     }

@@ -136,18 +136,19 @@ fn World.walked(self, outing: Outing) -> List<Cell> {
   copy cells.first_items(outing.steps)
 }
 
-// The bags for each reach that was walked, by its top. The unplaced ones are under 0.
+// The hundredths of a bag for each reach that was walked, by its top. The unplaced ones are
+// under 0.
 fn World.shares(self, outing: Outing) -> Map<Int, Int> {
   cells = @walked(outing)
   var steps = Map<Int, Int>()
   for top in cells.map(cell => cell.top).sorted() { steps.increment(top) }
   steps[0] = outing.steps - cells.size
 
-  // Each bag in turn goes to the first of those that are owed the most.
-  var shares = Map.of(steps.keys(), top => (top, 0))
-  for _ in 0..Int(outing.bags) {
-    neediest =
-      steps.keys().min_by(top => shares[top] * outing.steps - Int(outing.bags) * steps[top])
+  // After rounding down, each hundredth in turn goes to the first of those that are owed the most.
+  hundredths = 100 * Int(outing.bags)
+  var shares = Map.of(steps.keys(), top => (top, hundredths * steps[top] / outing.steps))
+  while shares.values().sum() < hundredths {
+    neediest = steps.keys().min_by(top => shares[top] * outing.steps - hundredths * steps[top])
     shares.increment(neediest else panic("0 is always there"))
   }
 
@@ -212,6 +213,14 @@ fn side(is_left: Bool) -> Str {
 
 fn counted(count: Int, noun: Str) -> Text { "{count} {noun}{if count == 1 { "" } else { "s" }}" }
 
+fn two_places(hundredths: Int) -> Text {
+  "{(hundredths / 100).with_commas()}.{(hundredths % 100).zero_pad(2)}"
+}
+
+fn figure(hundredths: Int) -> Text {
+  if hundredths % 100 == 0 { (hundredths / 100).with_commas() } else { two_places(hundredths) }
+}
+
 fn World.visited(self, outings: [Outing]) -> List<Cell> {
   Set.of(outings.flat_map(outing => @walked(outing))).keys()
 }
@@ -228,7 +237,7 @@ fn World.stretch_table(self, outings: [Outing]) -> Text {
       cells = @visited(outings).filter(cell => cell.top == top)
       left = cells.count(cell => cell.is_left)
       text.add("R{river} {top} {@below(top)} {@metres(top)} m {left} m {cells.size - left} m ")
-      text.add("{@bags(outings, top).with_commas()}\n")
+      text.add("{two_places(@bags(outings, top))}\n")
     }
   }
 
@@ -266,12 +275,13 @@ pub fn World.report(self, log: [Outing?], days: Int, rows: Int, lists_walks: Boo
       metres = cells.filter(cell => cell.top == top).map(cell => cell.metre).sorted()
       placed.add("{at + 1} R{@river(top)} {side(cells[0].is_left)} ")
       placed.add(
-        "{@spot(top, metres[metres.size - 1] + 1)} {@spot(top, metres[0])} {shares[top]}\n"
+        "{@spot(top, metres[metres.size - 1] + 1)} {@spot(top, metres[0])} {two_places(shares[top])}\n"
       )
     }
 
     if cells.size < outing.steps {
-      problems.add("line {at + 1} {outing.steps - cells.size} m and {counted(shares[0], "bag")} ")
+      noun = if shares[0] == 100 { "bag" } else { "bags" }
+      problems.add("line {at + 1} {outing.steps - cells.size} m and {figure(shares[0])} {noun} ")
       problems.add("unplaced: {@ahead(outing).1}\n")
     }
   }
@@ -282,7 +292,7 @@ pub fn World.report(self, log: [Outing?], days: Int, rows: Int, lists_walks: Boo
   var text = """
     Cleanups up to {today}
     Walks: {outings.size}
-    Bags: {bags.with_commas()}, with {@bags(outings, 0).with_commas()} unplaced
+    Bags: {bags.with_commas()}, with {figure(@bags(outings, 0))} unplaced
     Bank covered: {@visited(outings).size} m of {2 * @tops().sum(top => @metres(top))} m
 
     {@stretch_table(outings)}
@@ -313,21 +323,21 @@ test "a survey matches the model" (reaches: [Reach; 6], size: ReachCount, outing
       expect survey.covered_metres(network, stretch, bank) == Set.of(cells).size
     }
 
-    // Each walk gives the stretch its exact share of the bags, rounded down or up.
+    // Each walk gives the stretch its exact share of the bags, rounded down or up to a hundredth.
     var bags = 0
     for at, walk in survey.walks {
       outing = outings[at]
       share = walk.placement.pieces
           .find_where(piece => piece.stretch == stretch)
-          .map(i => walk.shares.placed[i])
+          .map(i => walk.shares.placed[i].units)
         else 0
-      exact = Int(outing.bags) * world.walked(outing).count(cell => cell.top == top)
+      exact = 100 * Int(outing.bags) * world.walked(outing).count(cell => cell.top == top)
       expect exact / outing.steps <= share <= exact.ceil_div(outing.steps)
       expect share == (world.shares(outing).get(top) else 0)
       bags += share
     }
 
-    expect survey.tally(stretch).bags == bags
+    expect survey.tally(stretch).bags.units == bags
   }
 
   expect survey.walks.map(walk => walk.placement.snag is none)

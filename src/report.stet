@@ -7,7 +7,7 @@ import ./overdue { Gap }
 import ./placement { Bank, Snag }
 import ./rivers { River, Spot }
 import ./shorthand { Line }
-import ./survey { Survey, Walk }
+import ./survey { Litter, Survey, Walk }
 
 pub data Settings { today: time.Date, days: Size, top: Int, lists_walks: Bool }
 
@@ -15,6 +15,11 @@ pub data Settings { today: time.Date, days: Size, top: Int, lists_walks: Bool }
 pub data Report { text: Text, is_complete: Bool }
 
 fn metres(length: Int) -> Text { "{length.with_commas()} m" }
+
+fn bags_in_column(bags: Litter) -> Text { bags.text().with_commas() }
+
+// A whole number has no decimals here, and any other has both.
+fn bags_in_sentence(bags: Litter) -> Text { "{bags_in_column(bags).trim_suffix(".00")}" }
 
 fn summary(network: Network, survey: Survey, today: time.Date) -> Text {
   placed = survey.tallies.sum(tally => tally.bags)
@@ -30,7 +35,7 @@ fn summary(network: Network, survey: Survey, today: time.Date) -> Text {
   """
     Cleanups up to {today}
     Walks: {survey.walks.size.with_commas()}
-    Bags: {(placed + unplaced).with_commas()}, with {unplaced.with_commas()} unplaced
+    Bags: {bags_in_sentence(placed + unplaced)}, with {bags_in_sentence(unplaced)} unplaced
     Bank covered: {metres(covered)} of {metres(length)}
 
     """
@@ -50,7 +55,7 @@ fn stretch_table(network: Network, all_rivers: [River], survey: Survey) -> Text 
         metres(stretch.metres),
         metres(survey.covered_metres(network, section.stretch, :left)),
         metres(survey.covered_metres(network, section.stretch, :right)),
-        survey.tally(section.stretch).bags.with_commas(),
+        bags_in_column(survey.tally(section.stretch).bags),
       ])
     }
   }
@@ -95,7 +100,7 @@ fn walk_table(network: Network, survey: Survey) -> Text {
         walk.placement.bank.name,
         describe_spot(network, Spot.on(stretch, piece.span.to)),
         describe_spot(network, Spot.on(stretch, piece.span.from)),
-        walk.shares.placed[at].with_commas(),
+        bags_in_column(walk.shares.placed[at]),
       ])
     }
   }
@@ -146,7 +151,8 @@ fn problem_rows(network: Network, lines: [Line], survey: Survey) -> List<List<Te
 
     snag = walk.placement.snag else continue
     missing = walk.entry.metres - walk.placement.pieces.sum(piece => piece.span.metres())
-    bags = walk.shares.unplaced.with_noun("bag", "bags")
+    unplaced = walk.shares.unplaced
+    bags = if unplaced == 1 { "1 bag" } else { "{bags_in_sentence(unplaced)} bags" }
     found.push(
       (
         walk.line_number,

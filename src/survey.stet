@@ -1,5 +1,4 @@
 // Adds up a log: the bags on each stretch, and who was where on its banks.
-import decimal
 import time
 import ./network { Network, StretchId }
 import ./placement { Bank, Placement, place }
@@ -7,11 +6,14 @@ import ./routes { Piece, is_on_map, length_of }
 import ./shorthand { Entry, Line }
 import ./spans { Span }
 
+// A number of bags, to the hundredth. The log's own counts are whole.
+pub type Litter = Decimal(2)
+
 pub data Visit { bank: Bank, span: Span, date: time.Date }
-pub data Tally { bags: Int = 0, visits: List<Visit> = [] }
+pub data Tally { bags: Litter = 0, visits: List<Visit> = [] }
 
 // A walk's bags: some for each of its pieces, and the rest for the distance that wasn't placed.
-pub data Shares { placed: List<Int>, unplaced: Int }
+pub data Shares { placed: List<Litter>, unplaced: Litter }
 
 pub data Walk { line_number: Int, entry: Entry, placement: Placement, shares: Shares }
 
@@ -33,11 +35,11 @@ spec fn Walk.made(self, visit: Visit, stretch: Int) -> Bool {
   }
 }
 
-spec fn Walk.bags_on(self, stretch: Int) -> Int {
+spec fn Walk.bags_on(self, stretch: Int) -> Litter {
   share_of(stretch, @placement.pieces, @shares.placed)
 }
 
-spec fn share_of(stretch: Int, pieces: [Piece], shares: [Int]) -> Int {
+spec fn share_of(stretch: Int, pieces: [Piece], shares: [Litter]) -> Litter {
   last = pieces.last() else return 0
   share_of(stretch, pieces[..pieces.size - 1], shares)
     + if Int(last.stretch) == stretch { shares.get(pieces.size - 1) else 0 } else { 0 }
@@ -46,7 +48,7 @@ spec fn share_of(stretch: Int, pieces: [Piece], shares: [Int]) -> Int {
 // The shares are the walk's own bags, and none is unplaced unless some of the distance is. Each
 // share, placed or not, is less than a hundredth of a bag from its part of the distance.
 spec fn is_shared_by_distance(entry: Entry, pieces: [Piece], shares: Shares) -> Bool {
-  is_whole = shares.placed.sum() + shares.unplaced == entry.bags
+  is_whole = shares.placed.sum() + shares.unplaced == Litter(entry.bags)
     and shares.unplaced >= 0
     and (shares.unplaced == 0 or length_of(pieces) < entry.metres)
 
@@ -58,27 +60,28 @@ spec fn is_shared_by_distance(entry: Entry, pieces: [Piece], shares: Shares) -> 
     }
 }
 
-spec fn is_fair(entry: Entry, metres: Int, share: Int) -> Bool {
-  -entry.metres < 100 * (share * entry.metres - entry.bags * metres) < entry.metres
+spec fn is_fair(entry: Entry, metres: Int, share: Litter) -> Bool {
+  -entry.metres < share.units * entry.metres - 100 * entry.bags * metres < entry.metres
 }
 
-// Shares whole bags by distance. The pieces are in the same order whichever way they were walked,
-// so an odd bag lands on the same stretch too.
+// Shares the bags by distance. The pieces are in the same order whichever way they were walked,
+// so an odd hundredth lands on the same stretch too.
 fn share_bags(entry: Entry, pieces: [Piece]) -> Shares {
   proved require length_of(pieces) <= entry.metres
-  claim result.placed.size == pieces.size and result.placed.sum() + result.unplaced == entry.bags
+  claim result.placed.size == pieces.size
+    and result.placed.sum() + result.unplaced == Litter(entry.bags)
   claim result.unplaced >= 0 and every bags in result.placed { bags >= 0 }
   claim if length_of(pieces) == entry.metres { result.unplaced == 0 }
   claim is_shared_by_distance(entry, pieces, result)
 
   lengths = pieces.map(piece => piece.span.metres())
-  var placed = decimal.split_by_weights(entry.bags, lengths + [entry.metres - lengths.sum()])
+  var placed = Litter(entry.bags).split_by_weights(lengths + [entry.metres - lengths.sum()])
     else panic("a walk has some length")
   unplaced = placed.pop() else panic("each length has a share")
   Shares { placed, unplaced }
 }
 
-spec fn Survey.bags(self) -> Int {
+spec fn Survey.bags(self) -> Litter {
   @tallies.sum(tally => tally.bags) + @walks.sum(walk => walk.shares.unplaced)
 }
 
@@ -117,8 +120,8 @@ fn Survey.add(edit self, take walk: Walk) {
 
 pub spec fn Walk.line(self) -> Line { Line { number: @line_number, reading: :entry(@entry) } }
 
-spec fn bags_on(line: Line) -> Int {
-  if line.reading is :entry(entry) { entry.bags } else { 0 }
+spec fn bags_on(line: Line) -> Litter {
+  if line.reading is :entry(entry) { Litter(entry.bags) } else { 0 }
 }
 
 pub spec fn Survey.is_on_map(self, network: Network) -> Bool {

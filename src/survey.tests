@@ -1,10 +1,11 @@
+import ./river_map
 import ./sample { river, stretch_below, today }
 
 fn surveyed(walks: [Str]) -> Survey {
   Survey.of(river(), shorthand.read(walks.map(walk => "{today} {walk}").join("\n")), today)
 }
 
-fn Survey.bags_below(self, name: Str) -> Int { @tally(stretch_below(name)).bags }
+fn Survey.bags_below(self, name: Str) -> Litter { @tally(stretch_below(name)).bags }
 
 test "overlapping walks count once for distance, and each for bags" {
   survey =
@@ -14,14 +15,20 @@ test "overlapping walks count once for distance, and each for bags" {
   expect survey.bags_below("fork") == 9
 }
 
-test "bags are shared by distance, and an odd one goes to the largest remainder" {
+test "bags are shared by distance, and an odd hundredth goes to the largest remainder" {
   survey = surveyed(["quay up 900m L 10 via weir"])
-  expect ["mill", "fork", "weir"].map(name => survey.bags_below(name)) == [2, 3, 5]
+  expect ["mill", "fork", "weir"].map(name => survey.bags_below(name)) == [2.22, 3.33, 4.45]
 }
 
-test "a tied bag goes to the lower stretch, whichever way it was walked" {
-  survey = surveyed([each("mill up 400m L 2 via pool", "pool down 400m R 2")])
-  expect survey.bags_below("fork") == 2 and survey.bags_below("pool") == 0
+test "a tied hundredth goes to the lower stretch, whichever way it was walked" {
+  network = river_map.read("river,from,to,metres\nA,a,b,1\nA,b,c,7", mouths: 1)
+  lines = shorthand.read("{today} {each("c up 8m L 1", "a down 8m R 1")}")
+  expect Survey.of(network, lines, today).tallies.map(tally => tally.bags) == [0.88, 0.12]
+}
+
+test "a tied hundredth goes to a stretch before the unplaced distance" {
+  survey = surveyed(["quay up 800m L 1"])
+  expect survey.bags_below("fork") == 0.38 and survey.walks[0].shares.unplaced == 0.37
 }
 
 test "bags from the distance that wasn't placed stay off every stretch" {
