@@ -1,12 +1,7 @@
 # Notes
 
 ## Open questions
-- **Is a landmark that the walker never reached evidence?** It is, as where they were heading: `mill up 1km via source` takes the source's branch. The alternative is to count only those within the distance walked.
-- **Should a report for an earlier `--today` leave out later walks?** They're treated as mistyped dates, so they're in its totals, as unplaced, and it exits with 1. Leaving them out would suit a look back, but could hide a wrong year.
-- **What should happen when the two readers disagree?** The spec says only that entries are compared. Either reader could be the wrong one, so the lines are listed and no report is printed.
-- **Does a walk that can't be followed to its end count at all?** The part before the unresolved fork, or before the end of the map, counts as visited. The rest is listed for someone to fix, with its share of the bags. So `400km` written for `400m` marks the bank as visited all the way to the mouth, until that line is mended. The alternative is to place none of it.
-- **When is a bank overdue?** After 90 days without a visit, unless `--days` says otherwise.
-- **Can a river split on its way down, as around an island?** The spec speaks only of forks met going upstream, so such a map is refused.
+None.
 
 ## Rules that must always hold
 1. The same bank, walked in opposite directions, lands on the same stretch and the same side.
@@ -22,14 +17,18 @@
 - Two identical lines are two walks, and the bags of both count.
 - A walk is on one bank. Someone who cleared both writes two lines.
 - A distance is at least a metre. It, a stretch's length and a count of bags each have at most nine digits.
+- Readers that disagree give no report. The lines that they differ on are listed.
 - A line that neither reader can read is listed, and its bags aren't in any total. `compare` counts it as agreement.
-- A walk isn't placed at all if it's dated after the report, names a landmark that isn't on the map, or names one that's neither its start nor ahead of it. Its bags are unplaced.
+- A walk isn't placed at all if it's dated after the report, names a landmark that isn't on the map, or names one that's neither its start nor ahead of it. Its bags are unplaced, and it needs attention. That holds when `--today` looks back, too.
+- A walk that's cut short, by a fork or by the end of the map, counts as far as it was followed. The rest needs attention, with its share of the bags.
+- A landmark that the walker never reached is evidence, as where they were heading: `mill up 1km via source` takes the source's branch.
 - Only landmarks are evidence at a fork. A river's name isn't, nor a distance that fits just one branch. Landmarks on different branches stop the walk at that fork.
 - Hundredths left over from sharing a walk's bags go to the largest remainders. A tie goes to the lowest stretch, and to the unplaced distance last.
 - The `bags` columns always show two decimals. The summary and "Needs attention" show two only where the figure isn't whole, and only exactly one is `1 bag`.
-- A visit exactly `--days` ago is still recent. A walk with no bags is a visit.
+- Overdue means 90 days without a visit, unless `--days` says otherwise. A visit exactly `--days` ago is still recent. A walk with no bags is a visit.
 - A length of bank runs on past landmarks and forks while the river keeps its name, and ends where the name does. So a map is refused if two branches of a fork both have the name of the river below.
 - Equal lengths are listed from the rivers nearest a mouth, counting stretches, then left bank first, then lowest first. Rivers that are equally near go by the order of the map's rows, compared from the mouth up.
+- A river that splits going down, as around an island, is refused.
 - A map with a circle or no stretches is refused. So is one with a repeated heading, a row of the wrong length, or a line that ends in CR alone.
 - A line break in a map's cell is an LF or a CR. It's reported ahead of any mistake in the cells' values, with its column's heading, or else that column's number.
 - A map's mouths are counted after its other checks. A refusal names them in the order that they first appear under `to`, as they're spelt there.

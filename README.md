@@ -61,12 +61,14 @@ It exits with 0 if all is well, 1 if the report has lines that need attention, 2
 
 A distance is written as `300m` or `1.2km`. L and R are the walker's own left and right: the side of the river they were on, facing the way they walked. `via` names landmarks that they passed or were heading for, and is what chooses a branch at a fork. `u`, `d`, `left` and `right` work too, and case doesn't matter.
 
+A walk that's cut short counts as far as it was followed, and its line needs attention. So beware that `400km` written for `400m` marks the bank as visited, as far as the end of the map or an unsettled fork, until the line is mended.
+
 Write the log by hand, or have the Python module store a walk:
 
     python3 python/cleanup_log.py tmp/walks.log 2027-01-03 mill up 1.2km L 4 via otter-pool
 
 ## The map
-A CSV file such as `demo/river.csv`, with the columns `river,from,to,metres` and a row for each stretch, in any order. Water flows from the landmark `from` to the landmark `to`. A landmark's name is one word, and a fork is a landmark that several stretches flow to.
+A CSV file such as `demo/river.csv`, with the columns `river,from,to,metres` and a row for each stretch, in any order. Water flows from the landmark `from` to the landmark `to`. A landmark's name is one word, and a fork is a landmark that several stretches flow to. A river that splits going down is refused, so map just one channel around an island.
 
 A map has exactly one mouth: a landmark that stretches flow to and none flows from. If yours has separate river systems, give their number with `--mouths`. A map with any other number is refused, and the message names every mouth. That catches a misspelt landmark, which cuts off the river above it. But a slip that spells another real landmark can still go unnoticed.
 
