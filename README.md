@@ -80,6 +80,7 @@ Proved, for every network and every entry, whenever the program gets as far as a
 - **A walk is followed from its own start, without a break.** Going up, it's only cut short where the map ends or no branch has evidence, and going down, only at a mouth. If any of its distance isn't placed, it's given a reason. None of it is placed if it's dated after the report, or names a landmark that's unknown or off its way. That the reason is the right one is only tested.
 - **No branch without evidence.** An upstream walk is only put on a branch of a fork if its entry names a landmark up that branch, and none up any other.
 - **The map has the stated number of mouths.** A report is only made from a network with as many as `--mouths` says. The refusal's message, and that the other refusals come first, are only tested.
+- **A map only loads if no cell has a line break.** That each of its rows then becomes a stretch is only tested, as is the line that a refusal gives.
 - **Every bag counts once.** The stretches' bags and the unplaced ones add up to those on the log's readable lines. A stretch gets just the shares of the walks on it, and each share, placed or not, is less than a hundredth of a bag from its part of the distance, whichever way it was walked. Which share gets an odd hundredth, and that the printed figures add up too, are only tested.
 - **Overlaps count once.** The distance covered on a stretch's bank is the number of its metres that any readable line's walk was placed on. Adding those up for the summary is only tested.
 - **Overdue bank is never hidden, and visited bank is never called overdue.** A metre of any stretch is in the overdue lengths just if no walk was placed there in the last `--days` days, counting a visit exactly that long ago. It's in the never-visited lengths just if none was at all.
@@ -87,11 +88,11 @@ Proved, for every network and every entry, whenever the program gets as far as a
 - **The readers are compared in full.** A report is made from just the lines that the new reader found, and only after the old one, given the same text, found the same entries on the same lines. That a log they agree on does get a report is only tested.
 - **A report's exit code 0 means that everything counted.** A report is marked complete just if every line was read and every walk was placed in full. Unless it's asked for `--help`, `report` only exits with 0 after printing such a report. That isn't so of `compare`, whose 0 only says that the readers agree, even on lines that neither can read. Refusing a bad command line, and the other exit codes, are only tested.
 
-The proofs start from the entries and the network that were read, and stop at the numbers and lists that the report is written from. They take the lookup of a landmark's name, and whether two river names are the same, as given. They don't rule out a panic: indexes and sums are checked at run time.
+But for the one about line breaks, the proofs start from the entries and the network that were read, and stop at the numbers and lists that the report is written from. They take the lookup of a landmark's name, and whether two river names are the same, as given. They don't rule out a panic: indexes and sums are checked at run time.
 
 Only tested:
 - both readers, and the Python module's storing, also on a full disk
-- reading the map, also on generated rows, and looking up its names
+- the rest of reading the map, also on generated rows and with stray quotes, and looking up its names
 - the options and their defaults, and finding today's date in the machine's time zone
 - the report's text, including cutting each list to `--top` rows and naming where a length begins and ends
 
