@@ -1,25 +1,30 @@
 # Notes
 
 ## Open questions
-None.
+- Should a map be refused if a landmark's name has a control character? The tables mask one, but the sheet prints a landmark exactly as the map spells it, or its line couldn't be placed. So a map from a stranger could send an escape code to the terminal through `--sheet`.
 
 ## Rules that must always hold
-1. The same bank, walked in opposite directions, lands on the same stretch and the same side.
+1. The same bank lands on the same stretches and side, whichever way it was walked and whichever landmark its start was measured from.
 2. A metre of bank counts once toward the distance covered, however many walks overlap there.
 3. Every bag counts exactly once: the stretches' printed bags and the unplaced ones add up exactly to the bags on the log's readable lines.
-4. An upstream walk is never put on a branch of a fork without a landmark that shows it went there.
+4. Neither measuring nor walking goes up from a fork without a landmark that shows which branch it took.
 5. Bank that nobody has visited lately is never hidden, and bank that somebody has is never called overdue.
 6. No report comes from a log that the old reader and the new one read differently.
 7. A report is only made from a map with the stated number of mouths, and with every stretch that was written in it.
 8. Each share of a walk is less than a hundredth of a bag from its part of the distance, whichever way it was walked.
+9. Either line of a pair on the sheet, filled in, is placed in full, on exactly its row's length of bank.
 
 ## Other rules
 - Two identical lines are two walks, and the bags of both count.
 - A walk is on one bank. Someone who cleared both writes two lines.
-- A distance is at least a metre. It, a stretch's length and a count of bags each have at most nine digits.
+- A line has a measured start just if its third word is `above` or `below`, so those words can still name landmarks. It's too short with fewer than eight words, and gets the same message as any short line.
+- A distance, walked or measured, is at least a metre. It, a stretch's length and a count of bags each have at most nine digits.
 - Readers that disagree give no report. The lines that they differ on are listed.
 - A line that neither reader can read is listed, and its bags aren't in any total. `compare` counts it as agreement.
-- A walk isn't placed at all if it's dated after the report, names a landmark that isn't on the map, or names one that's neither its start nor ahead of it. Its bags are unplaced, and it needs attention. That holds when `--today` looks back, too.
+- A walk isn't placed at all if it's dated after the report, names a landmark that isn't on the map, has a start that can't be found, or has a `via` off its way. Its bags are unplaced, and it needs attention. That holds when `--today` looks back, too.
+- With a measured start, the reason given is the first of those four. From a landmark, it's the date, then the start, and then the first `via` that's either unknown or off the way.
+- A `via` is on the way if it's the start, ahead of it, or on the way measured, ends included. If measuring went up a branch of a fork, it may also be upstream of the start. A refusal names the start as the line does, but in metres: `weir isn't downstream of 1,300 m above quay`.
+- The landmark that a start is measured from isn't evidence, unless `via` names it too. A start measured down onto a branch needs no evidence for it, and one exactly at a fork is on no branch.
 - A walk that's cut short, by a fork or by the end of the map, counts as far as it was followed. The rest needs attention, with its share of the bags.
 - A landmark that the walker never reached is evidence, as where they were heading: `mill up 1km via source` takes the source's branch.
 - Only landmarks are evidence at a fork. A river's name isn't, nor a distance that fits just one branch. Landmarks on different branches stop the walk at that fork.
@@ -28,6 +33,7 @@ None.
 - Overdue means 90 days without a visit, unless `--days` says otherwise. A visit exactly `--days` ago is still recent. A walk with no bags is a visit.
 - A length of bank runs on past landmarks and forks while the river keeps its name, and ends where the name does. So a map is refused if two branches of a fork both have the name of the river below.
 - Equal lengths are listed from the rivers nearest a mouth, counting stretches, then left bank first, then lowest first. Rivers that are equally near go by the order of the map's rows, compared from the mouth up.
+- A line on the sheet has `via` just if it must take a branch at a fork, in measuring or in walking. It names the first landmark at or above the length's upper end.
 - A river that splits going down, as around an island, is refused.
 - A map with a circle or no stretches is refused. So is one with a repeated heading, a row of the wrong length, or a line that ends in CR alone.
 - A line break in a map's cell is an LF or a CR. It's reported ahead of any mistake in the cells' values, with its column's heading, or else that column's number.
