@@ -2,8 +2,8 @@
 import time
 import ./network { LandmarkId, Network, StretchId, flows_to }
 import ./routes {
-  Piece, Stop, below, climbs_from, end_of_climb, has_evidence, is_impasse, is_on_map,
-  landmark_reached, leads_back_down, length_of,
+  Piece, Point, Stop, below, climbs_from, end_of_climb, has_evidence, is_impasse, is_on_map,
+  length_of,
 }
 import ./shorthand { Entry, Hand, Heading }
 import ./spans { Span }
@@ -106,34 +106,26 @@ pub fn place(network: Network, entry: Entry, today: time.Date) -> Placement {
     }
   }
 
-  claim if entry.heading is :up and landmark_reached(network, result.pieces) is some(end) {
-    result.pieces == below(network, end, length_of(result.pieces))
-  }
-
-  claim if entry.heading is :down and not result.pieces.is_empty() {
-    network.find(entry.start) is some(start)
-      and result.pieces == below(network, start, entry.metres)
-  }
-
   // A plausible walk is followed from its own start for as far as it can be, and no other is.
   claim if not is_plausible(network, entry, today) { result.pieces.is_empty() }
-  claim if is_plausible(network, entry, today) and network.find(entry.start) is some(start) {
+  claim if is_plausible(network, entry, today) and network.find(entry.start) is some(landmark) {
     match entry.heading {
-      :down => result.pieces == below(network, start, entry.metres)
-      :up => climbs_from(network, start, result.pieces)
-        and leads_back_down(network, result.pieces)
+      :down => result.pieces == below(network, Point { landmark }, entry.metres)
+      :up => climbs_from(network, Point { landmark }, result.pieces)
+        and end_of_climb(network, Point { landmark }, result.pieces) is some(end)
+        and result.pieces == below(network, end, length_of(result.pieces))
         and if result.snag is not none {
-          end_of_climb(network, start, result.pieces) is some(end)
-            and is_impasse(network, end, mentioned(network, entry.via))
+          end.metres_below == 0 and is_impasse(network, end.landmark, mentioned(network, entry.via))
         }
     }
   }
 
   bank = bank_of(entry.heading, entry.hand)
-  (start, via) = look_up(network, entry, today) catch snag {
+  (landmark, via) = look_up(network, entry, today) catch snag {
     return Placement { bank, pieces: [], snag }
   }
 
+  start = Point { landmark }
   route = match entry.heading {
     :up => routes.upstream(network, start, entry.metres, via)
     :down => routes.downstream(network, start, entry.metres)
@@ -154,7 +146,9 @@ pub proof fn opposite_walks_match(network: Network, there: Entry, back: Entry, t
   claim up.bank == down.bank
   claim if up.snag is none
       and not down.pieces.is_empty()
-      and landmark_reached(network, up.pieces) == network.find(back.start) {
+      and network.find(there.start) is some(start)
+      and network.find(back.start) is some(end)
+      and end_of_climb(network, Point { landmark: start }, up.pieces) == Point { landmark: end } {
     up.pieces == down.pieces
   }
 }

@@ -1,7 +1,11 @@
-// Follows a walk along the river from a landmark, upstream or down.
+// Follows a walk along the river from any point, upstream or down.
 import ./network { LandmarkId, Network, StretchId, flows_to }
 import ./shorthand { Distance }
 import ./spans { Span }
+
+// A place on the map, as a distance below the first landmark at or above it. There's one way down
+// from a landmark, so this also says which branch it's on.
+pub data Point { landmark: LandmarkId, metres_below: Int = 0 }
 
 // The span is measured from the stretch's bottom, whichever way it was walked.
 pub data Piece { stretch: StretchId, span: Span }
@@ -11,7 +15,7 @@ pub type Obstacle = end_of_map | no_evidence | conflicting_evidence
 pub data Stop { at: LandmarkId, obstacle: Obstacle }
 
 // The pieces are listed from the lowest to the highest, whichever way they were walked.
-pub data Route { pieces: List<Piece>, stop: Stop? = none }
+pub data Route { pieces: List<Piece>, end: Point, stop: Stop? = none }
 
 pub spec fn length_of(pieces: [Piece]) -> Int {
   pieces.sum(piece => piece.span.to - piece.span.from)
@@ -20,6 +24,13 @@ pub spec fn length_of(pieces: [Piece]) -> Int {
 pub spec fn is_on_map(network: Network, piece: Piece) -> Bool {
   Int(piece.stretch) < network.stretches.size
     and piece.span.to <= network.stretches[piece.stretch].metres
+}
+
+// The point is a landmark, or lies short of the next one down. So each place has just one Point.
+pub spec fn Point.is_on_map(self, network: Network) -> Bool {
+  landmark = network.landmarks.get(Int(@landmark)) else return false
+  @metres_below == 0
+    or (landmark.outflow is some(id) and 0 < @metres_below < network.stretches[id].metres)
 }
 
 spec fn leads_to_any(network: Network, branch: StretchId, via: [LandmarkId]) -> Bool {
@@ -36,45 +47,42 @@ pub spec fn has_evidence(network: Network, taken: StretchId, via: [LandmarkId]) 
   }
 }
 
-// The bank that lies within `metres` below a landmark. Walks in both directions are tied to this.
-pub spec fn below(network: Network, from: LandmarkId, metres: Int) -> [Piece] {
-  decreases Int(from)
+// The bank that lies within `metres` below a point. Walks in both directions are tied to this.
+pub spec fn below(network: Network, from: Point, metres: Int) -> [Piece] {
+  decreases Int(from.landmark)
 
-  if metres <= 0 { return [] }
-  id = network.landmarks.get(Int(from))?.outflow else return []
+  if metres <= 0 or not from.is_on_map(network) { return [] }
+  id = network.landmarks[from.landmark].outflow else return []
   stretch = network.stretches[id]
-  span = Span { from: max(stretch.metres - metres, 0), to: stretch.metres }
-  below(network, stretch.bottom, metres - stretch.metres) + [Piece { stretch: id, span }]
+  height = stretch.metres - from.metres_below
+  span = Span { from: max(height - metres, 0), to: height }
+  below(network, Point { landmark: stretch.bottom }, metres - height)
+    + [Piece { stretch: id, span }]
 }
 
-// The landmark at the top of these pieces, if the last one reaches it.
-pub spec fn landmark_reached(network: Network, pieces: [Piece]) -> LandmarkId? {
-  last = try pieces.last()
-  stretch = try network.stretches.get(Int(last.stretch))
-  if last.span.to == stretch.metres { stretch.top } else { none }
+// The point that's `height` metres above a stretch's bottom.
+pub spec fn point_on(network: Network, id: StretchId, height: Int) -> Point? {
+  stretch = try network.stretches.get(Int(id))
+  if height == 0 { return Point { landmark: stretch.bottom } }
+  if not (0 < height <= stretch.metres) { return none }
+  Point { landmark: stretch.top, metres_below: stretch.metres - height }
 }
 
-// Where a walk up these pieces has got to, if it walked the last one to its top.
-pub spec fn end_of_climb(network: Network, start: LandmarkId, pieces: [Piece]) -> LandmarkId? {
-  if pieces.is_empty() { start } else { landmark_reached(network, pieces) }
+// Where a walk up these pieces has got to.
+pub spec fn end_of_climb(network: Network, start: Point, pieces: [Piece]) -> Point? {
+  last = pieces.last() else return start
+  point_on(network, last.stretch, last.span.to)
 }
 
-// The pieces go up from `start` without a break. Each begins at the landmark that the ones before
-// it reached, so only the last can end between landmarks.
-pub spec fn climbs_from(network: Network, start: LandmarkId, pieces: [Piece]) -> Bool {
+// The pieces go up from `start` without a break. Each but the first begins at the landmark that the
+// ones before it reached.
+pub spec fn climbs_from(network: Network, start: Point, pieces: [Piece]) -> Bool {
   every at, piece in pieces {
     is_on_map(network, piece)
-      and piece.span.from == 0
-      and end_of_climb(network, start, pieces[..at]) == network.stretches[piece.stretch].bottom
+      and (piece.span.from == 0 or (at == 0 and start.metres_below > 0))
+      and end_of_climb(network, start, pieces[..at])
+        == point_on(network, piece.stretch, piece.span.from)
   }
-}
-
-// The pieces before the last are the bank that lies below the last one's stretch.
-pub spec fn leads_back_down(network: Network, pieces: [Piece]) -> Bool {
-  last = pieces.last() else return true
-  stretch = network.stretches.get(Int(last.stretch)) else return false
-  lower = pieces[..pieces.size - 1]
-  lower == below(network, stretch.bottom, length_of(lower))
 }
 
 // No stretch that arrives at the landmark may be taken.
@@ -106,54 +114,58 @@ fn choose_branch(network: Network, at: LandmarkId, via: [LandmarkId]) -> Stretch
   }
 }
 
-pub fn upstream(network: Network, start: LandmarkId, metres: Distance, via: [LandmarkId]) -> Route {
-  require Int(start) < network.landmarks.size
+pub fn upstream(network: Network, start: Point, metres: Distance, via: [LandmarkId]) -> Route {
+  proved require start.is_on_map(network)
+
+  // Only a stretch that it starts partway up needs no evidence.
   claim every piece in result.pieces {
-    is_on_map(network, piece) and has_evidence(network, piece.stretch, via)
+    is_on_map(network, piece) and (piece.span.from > 0 or has_evidence(network, piece.stretch, via))
   }
 
   claim length_of(result.pieces) <= metres
     and (result.stop is none) == (length_of(result.pieces) == metres)
-  claim if landmark_reached(network, result.pieces) is some(end) {
-    result.pieces == below(network, end, length_of(result.pieces))
-  }
-
+  claim result.end.is_on_map(network) and end_of_climb(network, start, result.pieces) == result.end
+  claim result.pieces == below(network, result.end, length_of(result.pieces))
   claim climbs_from(network, start, result.pieces)
-  claim leads_back_down(network, result.pieces)
 
   // It's only cut short where there's no way on that the evidence allows.
   claim if result.stop is some(stop) {
-    end_of_climb(network, start, result.pieces) == stop.at and is_impasse(network, stop.at, via)
+    result.end == Point { landmark: stop.at } and is_impasse(network, stop.at, via)
   }
 
   var pieces = List<Piece>(), at = start, remaining: Int = metres
   while remaining > 0 {
     // The pieces so far join the start to `at`.
-    invariant climbs_from(network, start, pieces) and leads_back_down(network, pieces)
-    invariant if remaining > 0 { end_of_climb(network, start, pieces) == at }
+    invariant at.is_on_map(network) and end_of_climb(network, start, pieces) == at
+    invariant climbs_from(network, start, pieces)
+    invariant pieces.is_empty() or remaining == 0 or at.metres_below == 0
     invariant length_of(pieces) + remaining == metres and remaining <= metres
 
     // They are also what a walk back down from `at` would cover.
-    invariant if remaining > 0 or landmark_reached(network, pieces) is not none {
-      pieces == below(network, at, metres - remaining)
-    }
+    invariant pieces == below(network, at, metres - remaining)
 
-    id = choose_branch(network, at, via) catch obstacle {
-      return Route { pieces, stop: Stop { at, obstacle } }
+    id = if at.metres_below > 0 {
+      network.landmarks[at.landmark].outflow else panic("the point is on a stretch")
+    } else {
+      choose_branch(network, at.landmark, via) catch obstacle {
+        return Route { pieces, end: at, stop: Stop { at: at.landmark, obstacle } }
+      }
     }
 
     stretch = network.stretches[id]
-    walked = min(remaining, stretch.metres)
-    pieces.push(Piece { stretch: id, span: Span { from: 0, to: walked } })
+    ahead = if at.metres_below > 0 { at.metres_below } else { Int(stretch.metres) }
+    walked = min(remaining, ahead)
+    from = stretch.metres - ahead
+    pieces.push(Piece { stretch: id, span: Span { from, to: from + walked } })
     remaining -= walked
-    at = stretch.top
+    at = Point { landmark: stretch.top, metres_below: ahead - walked }
   }
 
-  Route { pieces }
+  Route { pieces, end: at }
 }
 
-pub fn downstream(network: Network, start: LandmarkId, metres: Distance) -> Route {
-  require Int(start) < network.landmarks.size
+pub fn downstream(network: Network, start: Point, metres: Distance) -> Route {
+  proved require start.is_on_map(network)
   claim every piece in result.pieces { is_on_map(network, piece) }
   claim length_of(result.pieces) <= metres
     and (result.stop is none) == (length_of(result.pieces) == metres)
@@ -161,21 +173,25 @@ pub fn downstream(network: Network, start: LandmarkId, metres: Distance) -> Rout
 
   var pieces = List<Piece>(), at = start, remaining: Int = metres
   while remaining > 0 {
-    invariant length_of(pieces) + remaining == metres
+    invariant at.is_on_map(network) and length_of(pieces) + remaining == metres
     invariant below(network, at, remaining) + pieces.reversed() == below(network, start, metres)
 
-    id = network.landmarks[at].outflow
-      else return Route { pieces: pieces.reversed(), stop: Stop { at, obstacle: :end_of_map } }
-    stretch = network.stretches[id]
-    walked = min(remaining, stretch.metres)
-    pieces.push(Piece {
-      stretch: id,
-      span: Span { from: stretch.metres - walked, to: stretch.metres },
-    })
+    id = network.landmarks[at.landmark].outflow else {
+      stop = Stop { at: at.landmark, obstacle: :end_of_map }
+      return Route { pieces: pieces.reversed(), end: at, stop }
+    }
 
+    stretch = network.stretches[id]
+    ahead = stretch.metres - at.metres_below
+    walked = min(remaining, ahead)
+    pieces.push(Piece { stretch: id, span: Span { from: ahead - walked, to: ahead } })
     remaining -= walked
-    at = stretch.bottom
+    at = if walked == ahead {
+      Point { landmark: stretch.bottom }
+    } else {
+      Point { ..at, metres_below: at.metres_below + walked }
+    }
   }
 
-  Route { pieces: pieces.reversed() }
+  Route { pieces: pieces.reversed(), end: at }
 }

@@ -15,12 +15,17 @@ fn Route.summary(self) -> Text {
   parts.join(", ")
 }
 
-fn up(start: Str, metres: Distance, via: Str = "") -> Text {
-  upstream(river(), landmark(start), metres, via.words().map(name => landmark(name))).summary()
+fn point(name: Str, metres_below: Int = 0) -> Point {
+  Point { landmark: landmark(name), metres_below }
 }
 
-fn down(start: Str, metres: Distance) -> Text {
-  downstream(river(), landmark(start), metres).summary()
+fn up(start: Str, metres: Distance, via: Str = "", metres_below: Int = 0) -> Text {
+  evidence = via.words().map(name => landmark(name))
+  upstream(river(), point(start, metres_below), metres, evidence).summary()
+}
+
+fn down(start: Str, metres: Distance, metres_below: Int = 0) -> Text {
+  downstream(river(), point(start, metres_below), metres).summary()
 }
 
 test "a walk that doesn't go up through a fork needs no evidence" {
@@ -50,4 +55,22 @@ test "a walk stops where the map does" {
   expect up("weir", 501) == "source 0-500, end_of_map at source"
   expect down("mill", 201) == "mill 0-200, end_of_map at quay"
   expect down("quay", 1) == "end_of_map at quay"
+}
+
+test "a walk can start partway along a stretch" {
+  expect down("pool", 20, metres_below: 30) == "pool 50-70"
+  expect down("pool", 80, metres_below: 30) == "fork 290-300, pool 0-70"
+  expect up("mill", 40, metres_below: 30) == "mill 170-200, fork 0-10"
+}
+
+test "a walk that starts on a branch needs evidence only for the next fork" {
+  expect up("pool", 20, metres_below: 30) == "pool 70-90"
+  expect up("pool", 31, metres_below: 30) == "pool 70-100, no_evidence at pool"
+  expect up("pool", 31, via: "pipe", metres_below: 30) == "pool 70-100, pipe 0-1"
+}
+
+test "a route ends at the same point, whichever way it came" {
+  (height, end) = each((299, point("fork", 1)), (300, point("fork")), (301, point("pool", 99)))
+  expect upstream(river(), point("mill"), height, [landmark("pool")]).end == end
+  expect downstream(river(), point("pool"), 400 - height).end == end
 }
