@@ -4,8 +4,10 @@ A log is UTF-8 text with one walk on each line:
 
     DATE START up|down DISTANCE L|R BAGS [via LANDMARK...] [# note]
     2027-01-03 mill up 1.2km L 4 via otter-pool  # two tyres as well
+    2027-01-04 400m above fork down 600m L 3 via otter-pool
 
-L and R are the walker's own left and right. Run this file to store a walk:
+START is a landmark, or DISTANCE above|below LANDMARK. L and R are the walker's
+own left and right. Run this file to store a walk:
 
     python3 cleanup_log.py LOG 2027-01-03 mill up 1.2km L 4 via otter-pool
 """
@@ -30,6 +32,12 @@ _HANDS = {"l": "left", "left": "left", "r": "right", "right": "right"}
 
 
 @dataclass(frozen=True)
+class Offset:
+    metres: int
+    side: str  # "above" or "below"
+
+
+@dataclass(frozen=True)
 class Entry:
     date: datetime.date
     start: str
@@ -38,6 +46,7 @@ class Entry:
     hand: str  # "left" or "right", as the walker faced
     bags: int
     via: tuple[str, ...] = ()
+    offset: Offset | None = None  # from `start` to where the walk began
 
 
 def _parse_metres(word):
@@ -48,19 +57,28 @@ def _parse_metres(word):
     raise ValueError(f"{word!r} isn't a distance such as 300m or 1.2km")
 
 
+def _parse_distance(word):
+    metres = _parse_metres(word)
+    if metres == 0:
+        raise ValueError("a walk is at least a metre long")
+    return metres
+
+
 def parse_entry(line):
     """Returns the Entry on a line that has no note, or raises ValueError."""
     words = _WORD.findall(line)
-    if len(words) < 6:
+    is_measured = len(words) > 2 and words[2].lower() in ("above", "below")
+    start_at = 3 if is_measured else 1
+    if len(words) < start_at + 5:
         raise ValueError("expected DATE START up|down DISTANCE L|R BAGS")
-    date, start, heading, distance, hand, bags, *rest = words
+    date = words[0]
+    start, heading, distance, hand, bags, *rest = words[start_at:]
     if not _DATE.fullmatch(date):
         raise ValueError(f"{date!r} isn't a date such as 2027-01-03")
+    offset = Offset(_parse_distance(words[1]), words[2].lower()) if is_measured else None
     if heading.lower() not in _HEADINGS:
         raise ValueError(f"{heading!r} isn't up or down")
-    metres = _parse_metres(distance)
-    if metres == 0:
-        raise ValueError("a walk is at least a metre long")
+    metres = _parse_distance(distance)
     if hand.lower() not in _HANDS:
         raise ValueError(f"{hand!r} isn't L or R")
     if not _BAGS.fullmatch(bags):
@@ -75,6 +93,7 @@ def parse_entry(line):
         _HANDS[hand.lower()],
         int(bags),
         tuple(rest[1:]),
+        offset,
     )
 
 
@@ -97,8 +116,11 @@ def read(path):
 
 def format_entry(entry):
     """Returns the line for an Entry. Raises ValueError if it wouldn't read back the same."""
+    start = entry.start
+    if entry.offset:
+        start = f"{entry.offset.metres}m {entry.offset.side} {start}"
     line = (
-        f"{entry.date.isoformat()} {entry.start} {entry.heading} {entry.metres}m"
+        f"{entry.date.isoformat()} {start} {entry.heading} {entry.metres}m"
         f" {entry.hand[:1].upper()} {entry.bags}"
     )
     if entry.via:

@@ -13,7 +13,7 @@ from pathlib import Path
 sys.path.insert(0, str(Path(__file__).resolve().parent.parent / "python"))
 
 import cleanup_log
-from cleanup_log import Entry
+from cleanup_log import Entry, Offset
 
 WALK = Entry(date(2027, 1, 3), "mill", "up", 1200, "left", 4, ("weir", "pool"))
 
@@ -52,10 +52,24 @@ class Reading(unittest.TestCase):
             "2027-01-03 mill up 300m X 1",
             "2027-01-03 mill up 300m L -1",
             "2027-01-03 mill up 300m L 1 via",
+            "2027-01-03 0m above mill up 300m L 1",
+            "2027-01-03 1000000km below mill up 300m L 1",
+            "2027-01-03 300 m above mill up 300m L 1",
+            "2027-01-03 300m above up 300m L 1",
         ]:
             (_, error), after = cleanup_log.parse(f"{bad}\n{cleanup_log.format_entry(WALK)}")
             self.assertIsInstance(error, ValueError, bad)
             self.assertEqual(after, (2, WALK))
+
+    def test_a_start_is_measured_just_if_the_third_word_says_so(self):
+        for start, landmark, offset in [
+            ("400m above mill", "mill", Offset(400, "above")),
+            ("0.05KM BELOW below", "below", Offset(50, "below")),
+            ("above", "above", None),
+            ("300m", "300m", None),
+        ]:
+            entry = cleanup_log.parse_entry(f"2027-01-03 {start} up 1200m L 4 via weir pool")
+            self.assertEqual(entry, replace(WALK, start=landmark, offset=offset))
 
 
 class Storing(unittest.TestCase):
@@ -107,6 +121,18 @@ class Storing(unittest.TestCase):
     def test_the_command_stores_a_walk(self):
         cleanup_log.main("command.log 2027-01-03 mill u 1.2km left 4 via weir pool".split())
         self.assertEqual(Path("command.log").read_text(), "2027-01-03 mill up 1200m L 4 via weir pool\n")
+
+    def test_the_command_stores_a_measured_start_in_metres(self):
+        cleanup_log.main("measured.log 2027-01-04 1.4KM Above mill d 600m L 3 via pool".split())
+        self.assertEqual(
+            Path("measured.log").read_text(), "2027-01-04 1400m above mill down 600m L 3 via pool\n"
+        )
+
+    def test_a_measured_start_that_would_be_misread_is_not_stored(self):
+        for offset in [Offset(0, "above"), Offset(10**9, "below"), Offset(5, "up")]:
+            with self.assertRaises(ValueError):
+                cleanup_log.append("unmeasured.log", replace(WALK, offset=offset))
+        self.assertFalse(Path("unmeasured.log").exists())
 
 
 unittest.main()
