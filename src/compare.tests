@@ -21,11 +21,13 @@ const odd_words = "|#|via|VIA|U|Down|r|LEFT|0|007|+1|1_0|٣|²|999999999|1000000
   + "|20270103|2027-W01-1|2027-1-3|2028-02-29|2027-02-29|0000-01-01|0001-01-01|9999-12-31"
   + "|a\u{a0}b|a\u{b}b|a\u{c}b|a\u{1c}b|a\u{85}b|a\u{2028}b|a\rb|\r\r\n"
   + "|\u{feff}|\u{feff}\u{feff}|\u{0}"
+  + "|above|BELOW|abovee|ab\u{43e}ve"
 
 test "the real readers agree with an odd word in any place" {
+  walk = "2027-01-03 {each("mill", "20m below mill")} up 300m L 4 via weir"
   for odd in odd_words.split('|') {
-    for at in 0..8 {
-      var words = "2027-01-03 mill up 300m L 4 via weir".words().map(word => "{word}")
+    for at in 0..walk.words().count() {
+      var words = walk.words().map(word => "{word}")
       words[at] = odd
       log = words.join(" ")
       expect differences(log, log) == []
@@ -45,7 +47,9 @@ test "the real readers both drop just one byte order mark" {
 }
 
 test "the real readers agree on a damaged log" (damage: List<(u8, Char?)>) {
-  var chars = "2027-01-03 mill up 1.25km L 4 via weir # ok\r\n2026-12-31 a d 30m r 0\n".char_list()
+  start = each("mill", "0.4km above mill")
+  var chars =
+    "2027-01-03 {start} up 1.25km L 4 via weir # ok\r\n2026-12-31 a d 30m r 0\n".char_list()
   for (position, replacement) in damage.first_items(4) {
     at = Int(position) % chars.size
     if replacement is some(char) { chars[at] = char } else { _ = chars.remove(at) }

@@ -53,6 +53,20 @@ test "the readers have to agree on every part of an entry" with scenarios {
   })
 }
 
+test "the readers have to agree on every part of a measured start" with scenarios {
+  misread = each("21m above mill", "20m below mill", "20m above weir", "mill")
+  entry = shorthand.read("2027-01-03 {misread} up 3m L 4")[0].entry() else panic("it's readable")
+  with_log("2027-01-03 0.02km ABOVE mill up 3m L 4", () => {
+    OldReader.read.answer_next([old_reader.OldLine { number: 1, entry }])
+    expect run_command("report map log") == CommandResult {
+      exit_code: 3,
+      stderr: "riverbank: line 1: the old reader reads '2027-01-03 {misread} up 3m left 4', "
+        + "and the new one reads '2027-01-03 20m above mill up 3m left 4'\n"
+        + "riverbank: the readers disagree on 1 line\n",
+    }
+  })
+}
+
 type BrokenReader {}
 
 BrokenReader is OldReader {

@@ -1,7 +1,7 @@
 """The Python side of old_reader.stet."""
 
 import cleanup_log
-from stet import Entry, Hand, Heading, OldLine
+from stet import Entry, Hand, Heading, Offset, OldLine, Side
 
 
 def convert(found):
@@ -10,6 +10,7 @@ def convert(found):
     return Entry(
         date=found.date,
         start=found.start,
+        offset=found.offset and Offset(found.offset.metres, Side(found.offset.side)),
         heading=Heading(found.heading),
         metres=found.metres,
         hand=Hand(found.hand),

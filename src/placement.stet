@@ -3,9 +3,9 @@ import time
 import ./network { LandmarkId, Network, StretchId, flows_to }
 import ./routes {
   Piece, Point, Stop, below, climbs_from, end_of_climb, has_evidence, is_impasse, is_on_map,
-  length_of,
+  length_of, point_above, point_below,
 }
-import ./shorthand { Entry, Hand, Heading }
+import ./shorthand { Entry, Hand, Heading, Offset }
 import ./spans { Span }
 
 // As on any river, the banks are named looking downstream.
@@ -19,7 +19,12 @@ table bank_of(heading: Heading, hand: Hand) -> Bank {
 }
 
 // Why a walk isn't wholly placed. Only one that was `stopped` can be partly placed.
-pub type Snag = in_future | unknown_landmark(Text) | off_route(Text) | stopped(Stop)
+pub type Snag =
+  | in_future
+  | unknown_landmark(Text)
+  | start_not_found(Stop)
+  | off_route(Text)
+  | stopped(Stop)
 
 pub data Placement { bank: Bank, pieces: List<Piece>, snag: Snag? }
 
@@ -34,28 +39,67 @@ fn find_landmark(network: Network, name: Str) -> LandmarkId {
   network.find(name) else fail Snag.unknown_landmark(name)
 }
 
-// Every landmark that the entry mentions is on the map, and is at `start` or ahead of it.
-spec fn mentions_are_ahead(network: Network, entry: Entry, start: LandmarkId) -> Bool {
-  every name in entry.via {
-    network.find(name) is some(landmark) and match entry.heading {
-      :up => flows_to(network, landmark, start)
-      :down => flows_to(network, start, landmark)
-    }
+spec fn mentioned(network: Network, names: [Text]) -> [LandmarkId] {
+  names.filter_map(name => network.find(name))
+}
+
+// Where the walk begins, if that can be found.
+pub spec fn start_of(network: Network, entry: Entry) -> Point? {
+  origin = Point { landmark: try network.find(entry.start) }
+  offset = entry.offset else return origin
+  match offset.side {
+    :above => point_above(network, origin, offset.metres, mentioned(network, entry.via))
+    :below => point_below(network, origin, offset.metres)
   }
+}
+
+// Whether the entry may name this landmark, if it starts at `start`, measured from `origin`.
+spec fn is_on_way(
+  network: Network,
+  entry: Entry,
+  origin: LandmarkId,
+  start: Point,
+  landmark: LandmarkId,
+) -> Bool {
+  is_upstream = flows_to(network, landmark, start.landmark)
+  is_downstream = start == Point { landmark }
+    or (landmark != start.landmark and flows_to(network, start.landmark, landmark))
+  is_ahead = if entry.heading is :up { is_upstream } else { is_downstream }
+  offset = entry.offset else return is_ahead
+  is_ahead or match offset.side {
+    :below => is_upstream and flows_to(network, origin, landmark)
+    :above => (is_downstream and flows_to(network, landmark, origin))
+      or (is_upstream and any piece in below(network, start, offset.metres) {
+        is_fork_below(network, piece.stretch)
+      })
+  }
+}
+
+spec fn is_fork_below(network: Network, id: StretchId) -> Bool {
+  network.stretches.get(Int(id)) is some(stretch)
+    and network.landmarks[stretch.bottom].inflows.size > 1
+}
+
+// The entry's start can be found, and every landmark that it mentions is on the map and on its way.
+spec fn fits_map(network: Network, entry: Entry) -> Bool {
+  network.find(entry.start) is some(origin)
+    and start_of(network, entry) is some(start)
+    and every name in entry.via {
+      network.find(name) is some(landmark) and is_on_way(network, entry, origin, start, landmark)
+    }
 }
 
 // The entry contradicts neither the calendar nor the map.
 pub spec fn is_plausible(network: Network, entry: Entry, today: time.Date) -> Bool {
-  entry.date <= today
-    and network.find(entry.start) is some(start)
-    and mentions_are_ahead(network, entry, start)
+  entry.date <= today and fits_map(network, entry)
 }
 
 // A landmark that isn't ahead of the walker means that something in the entry is wrong. It may be
 // the start or the heading, so none of the walk can be trusted.
 fn landmarks_ahead(network: Network, entry: Entry, start: LandmarkId) -> List<LandmarkId> {
+  proved require network.find(entry.start) == start and entry.offset is none
   claim if succeeds { result == mentioned(network, entry.via) }
-  claim succeeds == mentions_are_ahead(network, entry, start)
+  claim succeeds == fits_map(network, entry)
 
   var ahead = List<LandmarkId>()
   for name in entry.via {
@@ -72,22 +116,63 @@ fn landmarks_ahead(network: Network, entry: Entry, start: LandmarkId) -> List<La
   ahead
 }
 
-spec fn mentioned(network: Network, names: [Text]) -> [LandmarkId] {
-  names.filter_map(name => network.find(name))
+// Returns a measured start, and the landmarks that the entry mentions.
+fn measure_start(
+  network: Network,
+  entry: Entry,
+  origin: LandmarkId,
+  offset: Offset,
+) -> (Point, List<LandmarkId>) {
+  proved require network.find(entry.start) == origin and entry.offset == offset
+  claim if succeeds {
+    start_of(network, entry) == result.0 and result.1 == mentioned(network, entry.via)
+  }
+
+  claim succeeds == fits_map(network, entry)
+
+  via = entry.via.map(name => find_landmark(network, name))
+  measured = match offset.side {
+    :above => routes.upstream(network, Point { landmark: origin }, offset.metres, via)
+    :below => routes.downstream(network, Point { landmark: origin }, offset.metres)
+  }
+
+  if measured.stop is some(stop) { fail Snag.start_not_found(stop) }
+  start = measured.end
+
+  // Someone who walks down a branch may have to name a landmark behind them to say which it is.
+  took_branch =
+    offset.side is :above and measured.pieces.any(piece => routes.is_branch(network, piece.stretch))
+  for at, landmark in via {
+    is_upstream = network.is_at_or_above(landmark, start.landmark)
+    is_downstream = network.is_at_or_above(start.landmark, landmark)
+      and (landmark != start.landmark or start.metres_below == 0)
+    is_ahead = if entry.heading is :up { is_upstream } else { is_downstream }
+    was_measured_past = match offset.side {
+      :above => is_downstream and network.is_at_or_above(landmark, origin)
+      :below => is_upstream and network.is_at_or_above(origin, landmark)
+    }
+
+    if not (is_ahead or was_measured_past or (took_branch and is_upstream)) {
+      fail Snag.off_route(entry.via[at])
+    }
+  }
+
+  (start, via)
 }
 
 // Returns where the walk starts, and the landmarks that it mentions.
-fn look_up(network: Network, entry: Entry, today: time.Date) -> (LandmarkId, List<LandmarkId>) {
+fn look_up(network: Network, entry: Entry, today: time.Date) -> (Point, List<LandmarkId>) {
   claim if succeeds {
-    network.find(entry.start) == result.0 and result.1 == mentioned(network, entry.via)
+    start_of(network, entry) == result.0 and result.1 == mentioned(network, entry.via)
   }
 
   claim succeeds == is_plausible(network, entry, today)
 
   // A mistyped year would otherwise keep its bank from ever being overdue.
   if entry.date > today { fail Snag.in_future }
-  start = find_landmark(network, entry.start)
-  (start, landmarks_ahead(network, entry, start))
+  landmark = find_landmark(network, entry.start)
+  if entry.offset is some(offset) { return measure_start(network, entry, landmark, offset) }
+  (Point { landmark }, landmarks_ahead(network, entry, landmark))
 }
 
 pub fn place(network: Network, entry: Entry, today: time.Date) -> Placement {
@@ -99,20 +184,22 @@ pub fn place(network: Network, entry: Entry, today: time.Date) -> Placement {
   claim length_of(result.pieces) <= entry.metres
   claim (result.snag is none) == (length_of(result.pieces) == entry.metres)
 
-  // Going up, a branch is only taken if a landmark in the entry shows it.
+  // Going up, a branch is only taken if a landmark in the entry shows it, or the measured start
+  // is already on it.
   claim if entry.heading is :up {
     every piece in result.pieces {
       has_evidence(network, piece.stretch, mentioned(network, entry.via))
+        or (entry.offset is not none and piece.span.from > 0)
     }
   }
 
   // A plausible walk is followed from its own start for as far as it can be, and no other is.
   claim if not is_plausible(network, entry, today) { result.pieces.is_empty() }
-  claim if is_plausible(network, entry, today) and network.find(entry.start) is some(landmark) {
+  claim if is_plausible(network, entry, today) and start_of(network, entry) is some(start) {
     match entry.heading {
-      :down => result.pieces == below(network, Point { landmark }, entry.metres)
-      :up => climbs_from(network, Point { landmark }, result.pieces)
-        and end_of_climb(network, Point { landmark }, result.pieces) is some(end)
+      :down => result.pieces == below(network, start, entry.metres)
+      :up => climbs_from(network, start, result.pieces)
+        and end_of_climb(network, start, result.pieces) is some(end)
         and result.pieces == below(network, end, length_of(result.pieces))
         and if result.snag is not none {
           end.metres_below == 0 and is_impasse(network, end.landmark, mentioned(network, entry.via))
@@ -121,11 +208,10 @@ pub fn place(network: Network, entry: Entry, today: time.Date) -> Placement {
   }
 
   bank = bank_of(entry.heading, entry.hand)
-  (landmark, via) = look_up(network, entry, today) catch snag {
+  (start, via) = look_up(network, entry, today) catch snag {
     return Placement { bank, pieces: [], snag }
   }
 
-  start = Point { landmark }
   route = match entry.heading {
     :up => routes.upstream(network, start, entry.metres, via)
     :down => routes.downstream(network, start, entry.metres)
@@ -134,7 +220,7 @@ pub fn place(network: Network, entry: Entry, today: time.Date) -> Placement {
   Placement { bank, pieces: route.pieces, snag: route.stop.map(stop => Snag.stopped(stop)) }
 }
 
-// Someone who walks up to a landmark, and someone who walks back from it with the river on their
+// Someone who walks up to any point, and someone who walks back from it with the river on their
 // other side, are placed on the same bank of the same stretches.
 pub proof fn opposite_walks_match(network: Network, there: Entry, back: Entry, today: time.Date) {
   require there.heading is :up, back.heading is :down
@@ -146,9 +232,8 @@ pub proof fn opposite_walks_match(network: Network, there: Entry, back: Entry, t
   claim up.bank == down.bank
   claim if up.snag is none
       and not down.pieces.is_empty()
-      and network.find(there.start) is some(start)
-      and network.find(back.start) is some(end)
-      and end_of_climb(network, Point { landmark: start }, up.pieces) == Point { landmark: end } {
+      and start_of(network, there) is some(start)
+      and end_of_climb(network, start, up.pieces) == start_of(network, back) {
     up.pieces == down.pieces
   }
 }
@@ -164,9 +249,10 @@ pub proof fn short_walks_match(network: Network, there: Entry, back: Entry, toda
   claim if up.last() is some(last)
       and network.stretches.get(Int(last.stretch)) is some(stretch)
       and is_plausible(network, back, today)
-      and network.find(back.start) == stretch.top
+      and start_of(network, back) == Point { landmark: stretch.top }
       and back.metres == length_of(up) + stretch.metres - last.span.to {
-    last.span.from == 0
-      and down == up[..up.size - 1] + [Piece { ..last, span: Span { from: 0, to: stretch.metres } }]
+    (last.span.from == 0 or there.offset is not none)
+      and down
+        == up[..up.size - 1] + [Piece { ..last, span: Span { ..last.span, to: stretch.metres } }]
   }
 }

@@ -1,4 +1,4 @@
-import ./sample { landmark, river, today }
+import ./sample { landmark, river, stretch_below, today }
 
 fn placed(walk: Str, date: Str = "2027-01-09") -> Placement {
   place(river(), shorthand.read("{date} {walk}")[0].entry() else panic("unreadable"), today)
@@ -43,4 +43,47 @@ test "a walk that turns back between landmarks lies on the walk down from the up
 test "a walk may name its own start, which shows no branch" {
   expect placed("mill down 10m L 1 via mill") == placed("mill down 10m L 1")
   expect placed("fork up 10m L 1 via fork") == placed("fork up 10m L 1")
+}
+
+test "a measured start gives the same placement, whichever landmark it's measured from" {
+  walk = each(
+    "60m above fork down 100m L 1 via pool",
+    "560m above quay down 100m L 1 via spring mill",
+    "40m below pool down 100m L 1",
+    "90m below pipe down 100m L 1 via pipe quay",
+    "260m above mill up 100m R 1 via pool",
+    "440m below weir up 100m R 1 via pipe",
+    "140m below pool up 100m R 1 via pool",
+  )
+  expect placed(walk) == Placement {
+    bank: :left,
+    pieces: [
+      Piece { stretch: stretch_below("fork"), span: Span { from: 260, to: 300 } },
+      Piece { stretch: stretch_below("pool"), span: Span { from: 0, to: 60 } },
+    ],
+    snag: none,
+  }
+}
+
+test "a start that's measured exactly to a fork is on no branch" {
+  start = each("100m below pool", "300m above mill")
+  via = each("", "via weir", "via pool")
+  expect placed("{start} up 10m L 1 {via}") == placed("fork up 10m L 1 {via}")
+}
+
+test "a landmark behind the walker may be named only if it was measured past, or shows a branch" {
+  expect placed("10m above fork down 5m L 1 via source").snag is none
+  expect placed("10m below weir down 5m L 1 via source").snag == :off_route("source")
+  expect placed("10m above weir down 5m L 1 via source").snag == :off_route("source")
+  expect placed("300m above mill down 5m L 1 via source").snag == :off_route("source")
+  expect placed("10m below weir up 5m L 1 via fork").snag == :off_route("fork")
+}
+
+test "a measured start's reasons have their own order, and a landmark's are as they were" {
+  no_start = Snag.start_not_found(Stop { at: landmark("fork"), obstacle: :no_evidence })
+  expect placed("301m above mill up 5m L 1 via quay wier", "2027-01-10").snag == :in_future
+  expect placed("301m above mill up 5m L 1 via quay wier").snag == :unknown_landmark("wier")
+  expect placed("301m above mill up 5m L 1 via quay").snag == no_start
+  expect placed("300m above mill up 5m L 1 via quay").snag == :off_route("quay")
+  expect placed("mill up 5m L 1 via quay wier").snag == :off_route("quay")
 }

@@ -6,7 +6,8 @@ import ./network { Network, StretchId }
 import ./overdue { Gap }
 import ./placement { Bank, Snag }
 import ./rivers { River, Spot }
-import ./shorthand { Line }
+import ./routes { Stop }
+import ./shorthand { Entry, Line }
 import ./survey { Litter, Survey, Walk }
 
 pub data Settings { today: time.Date, days: Size, top: Int, lists_walks: Bool }
@@ -109,19 +110,28 @@ fn walk_table(network: Network, survey: Survey) -> Text {
     + unicode.format_table(rows, [:right, :left, :left, :left, :left, :right])
 }
 
+fn describe_start(entry: Entry) -> Text {
+  offset = entry.offset else return entry.start
+  "{metres(offset.metres)} {offset.side.name} {entry.start}"
+}
+
+fn describe_stop(network: Network, stop: Stop) -> Text {
+  at = network.landmarks[stop.at].name
+  match stop.obstacle {
+    :end_of_map => "the map ends at {at}"
+    :no_evidence => "no landmark says which branch was taken at {at}"
+    :conflicting_evidence => "its landmarks are on different branches at {at}"
+  }
+}
+
 fn describe_snag(network: Network, walk: Walk, snag: Snag) -> Text {
   match snag {
     :in_future => "{walk.entry.date} is after the report's date"
     :unknown_landmark(name) => "{name} isn't on the map"
-    :off_route(name) => "{name} isn't {walk.entry.heading.name}stream of {walk.entry.start}"
-    :stopped(stop) => {
-      at = network.landmarks[stop.at].name
-      match stop.obstacle {
-        :end_of_map => "the map ends at {at}"
-        :no_evidence => "no landmark says which branch was taken at {at}"
-        :conflicting_evidence => "its landmarks are on different branches at {at}"
-      }
-    }
+    :start_not_found(stop) => "its start can't be found: {describe_stop(network, stop)}"
+    :off_route(name) =>
+      "{name} isn't {walk.entry.heading.name}stream of {describe_start(walk.entry)}"
+    :stopped(stop) => describe_stop(network, stop)
   }
 }
 

@@ -60,6 +60,37 @@ pub spec fn below(network: Network, from: Point, metres: Int) -> [Piece] {
     + [Piece { stretch: id, span }]
 }
 
+// The point that's `metres` below another, unless the map ends first.
+pub spec fn point_below(network: Network, from: Point, metres: Int) -> Point? {
+  decreases Int(from.landmark)
+
+  if not from.is_on_map(network) { return none }
+  if metres <= 0 { return from }
+  stretch = network.stretches[try network.landmarks[from.landmark].outflow]
+  height = stretch.metres - from.metres_below
+  if metres < height {
+    return Point { ..from, metres_below: from.metres_below + metres }
+  }
+
+  point_below(network, Point { landmark: stretch.bottom }, metres - height)
+}
+
+// The point that's `metres` above another, unless the map or the evidence ends first.
+pub spec fn point_above(network: Network, from: Point, metres: Int, via: [LandmarkId]) -> Point? {
+  decreases metres
+
+  if not from.is_on_map(network) { return none }
+  if metres <= 0 { return from }
+  if metres <= from.metres_below {
+    return Point { ..from, metres_below: from.metres_below - metres }
+  }
+
+  branches = network.landmarks[from.landmark].inflows
+  stretch = network.stretches[try branches.first_where(id => has_evidence(network, id, via))]
+  beyond = Point { landmark: stretch.top, metres_below: stretch.metres - 1 }
+  point_above(network, beyond, metres - from.metres_below - 1, via)
+}
+
 // The point that's `height` metres above a stretch's bottom.
 pub spec fn point_on(network: Network, id: StretchId, height: Int) -> Point? {
   stretch = try network.stretches.get(Int(id))
@@ -90,6 +121,11 @@ pub spec fn is_impasse(network: Network, at: LandmarkId, via: [LandmarkId]) -> B
   every branch: StretchId, stretch in network.stretches {
     if stretch.bottom == at { not has_evidence(network, branch, via) }
   }
+}
+
+// Whether going up this stretch means taking a branch at a fork.
+pub fn is_branch(network: Network, id: StretchId) -> Bool {
+  network.landmarks[network.stretches[id].bottom].inflows.size > 1
 }
 
 // A branch's name, its size and whether the distance would fit are not evidence.
@@ -127,6 +163,9 @@ pub fn upstream(network: Network, start: Point, metres: Distance, via: [Landmark
   claim result.end.is_on_map(network) and end_of_climb(network, start, result.pieces) == result.end
   claim result.pieces == below(network, result.end, length_of(result.pieces))
   claim climbs_from(network, start, result.pieces)
+  claim point_above(network, start, metres, via)
+    == if result.stop is none { result.end } else { none }
+  claim point_below(network, result.end, length_of(result.pieces)) == start
 
   // It's only cut short where there's no way on that the evidence allows.
   claim if result.stop is some(stop) {
@@ -143,6 +182,8 @@ pub fn upstream(network: Network, start: Point, metres: Distance, via: [Landmark
 
     // They are also what a walk back down from `at` would cover.
     invariant pieces == below(network, at, metres - remaining)
+    invariant point_below(network, at, metres - remaining) == start
+    invariant point_above(network, at, remaining, via) == point_above(network, start, metres, via)
 
     id = if at.metres_below > 0 {
       network.landmarks[at.landmark].outflow else panic("the point is on a stretch")
@@ -170,11 +211,14 @@ pub fn downstream(network: Network, start: Point, metres: Distance) -> Route {
   claim length_of(result.pieces) <= metres
     and (result.stop is none) == (length_of(result.pieces) == metres)
   claim result.pieces == below(network, start, metres)
+  claim result.end.is_on_map(network)
+  claim point_below(network, start, metres) == if result.stop is none { result.end } else { none }
 
   var pieces = List<Piece>(), at = start, remaining: Int = metres
   while remaining > 0 {
     invariant at.is_on_map(network) and length_of(pieces) + remaining == metres
     invariant below(network, at, remaining) + pieces.reversed() == below(network, start, metres)
+    invariant point_below(network, at, remaining) == point_below(network, start, metres)
 
     id = network.landmarks[at.landmark].outflow else {
       stop = Stop { at: at.landmark, obstacle: :end_of_map }

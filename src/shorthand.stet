@@ -1,6 +1,8 @@
 // Reads the volunteers' log, in place of the reader in python/cleanup_log.py. A line is:
 //
 //     DATE START up|down DISTANCE L|R BAGS [via LANDMARK...] [# note]
+//
+// START is a landmark, or DISTANCE above|below LANDMARK.
 import time
 
 // The shorthand has room for nine digits.
@@ -12,9 +14,13 @@ pub type Heading = up | down
 // The walker's own left or right, which depends on their heading.
 pub type Hand = left | right
 
+pub type Side = above | below
+pub data Offset { metres: Distance, side: Side }
+
 pub data Entry {
   date: time.Date,
   start: Text,
+  offset: Offset? = none,  // From the landmark `start` to where the walk began.
   heading: Heading,
   metres: Distance,
   hand: Hand,
@@ -24,7 +30,13 @@ pub data Entry {
 
 pub fn Entry.shorthand(self) -> Text {
   via = if @via.is_empty() { "" } else { " via {@via.join(" ")}" }
-  "{@date} {@start} {@heading.name} {@metres}m {@hand.name} {@bags}{via}"
+  start = if @offset is some(offset) {
+    "{offset.metres}m {offset.side.name} {@start}"
+  } else {
+    @start
+  }
+
+  "{@date} {start} {@heading.name} {@metres}m {@hand.name} {@bags}{via}"
 }
 
 pub table Mistake | message: Str {
@@ -66,6 +78,12 @@ fn parse_date(word: Str) -> time.Date? {
   if date.year == 0 { none } else { date }
 }
 
+table parse_side(word: Str) -> Side? {
+  "above" => :above
+  "below" => :below
+  else    => none
+}
+
 table parse_heading(word: Str) -> Heading? {
   "u" or "up"   => :up
   "d" or "down" => :down
@@ -84,17 +102,25 @@ fn parse_via(words: [Str]) -> List<Text>? {
   words[1..].map(word => "{word}")
 }
 
+fn parse_offset(distance: Str, side: Side) -> Offset {
+  Offset { metres: parse_distance(distance.lower_ascii()) else fail Mistake.bad_distance, side }
+}
+
 fn parse_entry(shorthand: Str) -> Entry {
   words = shorthand.words().list()
-  [date, start, heading, distance, hand, bags, ..] = words else fail Mistake.too_short
+  [date, second, third, ..] = words else fail Mistake.too_short
+  side = parse_side(third.lower_ascii())
+  rest = words[if side is none { 1 } else { 3 }..]
+  [start, heading, distance, hand, bags, ..] = rest else fail Mistake.too_short
   Entry {
     date: parse_date(date) else fail Mistake.bad_date,
     start,
+    offset: if side is some(measured) { parse_offset(second, measured) } else { none },
     heading: parse_heading(heading.lower_ascii()) else fail Mistake.bad_heading,
     metres: parse_distance(distance.lower_ascii()) else fail Mistake.bad_distance,
     hand: parse_hand(hand.lower_ascii()) else fail Mistake.bad_hand,
     bags: parse_number(bags, 9) else fail Mistake.bad_bags,
-    via: parse_via(words[6..]) else fail Mistake.bad_via,
+    via: parse_via(rest[5..]) else fail Mistake.bad_via,
   }
 }
 

@@ -33,6 +33,24 @@ test "a mistake says which part is wrong" {
   expect parse_entry("2027-01-03 mill up 300m L 1 to weir") fails :bad_via
 }
 
+test "a start is measured just if the third word is above or below" {
+  (words, start, offset) = each(
+    ("400m above mill", "mill", some(Offset { metres: 400, side: :above })),
+    ("0.05KM BELOW below", "below", some(Offset { metres: 50, side: :below })),
+    ("above", "above", none),
+    ("300m", "300m", none),
+  )
+  expect parse_entry("2027-01-03 {words} up 3m L 1 via weir")
+    == Entry { ..parse_entry("2027-01-03 x up 3m L 1 via weir"), start, offset }
+}
+
+test "a measured start's distance is refused as a walk's is" {
+  bad = each("0m", "300", "1000000km", "mill")
+  expect parse_entry("2027-01-03 {bad} above mill north 3m L 1") fails :bad_distance
+  expect parse_entry("2027-02-30 {bad} above mill up 3m L 1") fails :bad_date
+  expect parse_entry("2027-01-03 {bad} above up 3m L 1") fails :too_short
+}
+
 test "notes and blank lines are skipped, and a bad line doesn't hide the next" {
   end = each("\n", "\r\n", "\r")
   lines = read("\u{feff}# January{end}{end}oops{end}2027-01-03 mill up 3m L 1 # via weir")
