@@ -3,6 +3,7 @@
 import time
 import ./overdue
 import ./placement { Bank }
+import ./report { Report }
 import ./river_map
 import ./rivers
 import ./sample { today }
@@ -20,9 +21,12 @@ pub type ReachCount = Int where 1 <= it <= 6
 type Age = Int where -1 <= it <= 3
 type Steps = Int where 1 <= it <= 9
 
+pub data Measure { steps: Steps, is_up: Bool }
+
 pub data Outing {
   age: Age,
   start: Mark,
+  measure: Measure?,
   is_up: Bool,
   steps: Steps,
   is_left_hand: Bool,
@@ -38,8 +42,19 @@ fn Outing.heading(self) -> Str {
   if @is_up { "up" } else { "down" }
 }
 
+fn Outing.start_text(self, unit: Str) -> Text {
+  measure = @measure else return "{@start}"
+  "{measure.steps}{unit} {if measure.is_up { "above" } else { "below" }} {@start}"
+}
+
 // One metre of one bank: the landmark above it, and how far it is from the one below.
 data Cell { top: Int, metre: Int, is_left: Bool }
+
+// A landmark, or a place between two cells of a reach.
+type Place = at(mark: Int) | within(top: Int, metre: Int)
+
+// Each place that was reached, from the first, the metres between them, and what's in the way then.
+data Trail { places: List<Place>, cells: List<Cell>, obstacle: Text }
 
 pub data World { reaches: List<Reach> }
 
@@ -86,49 +101,97 @@ fn World.course(self, river: Int) -> List<Int> {
   @tops().filter(top => @river(top) == river).sorted()
 }
 
-// Why none of an outing can be placed.
-fn World.refusal(self, outing: Outing) -> Text? {
-  start: Int = outing.start
-  if outing.age < 0 { return "{outing.date()} is after the report's date" }
-  if @row(start) is none { return "{start} isn't on the map" }
-  for mark in outing.mentions() {
-    if @row(mark) is none { return "{mark} isn't on the map" }
-    is_ahead = if outing.is_up { @way_down(mark).has(start) } else { @way_down(start).has(mark) }
-    if not is_ahead { return "{mark} isn't {outing.heading()}stream of {start}" }
+fn World.place(self, top: Int, metre: Int) -> Place {
+  if metre == 0 { return :at(@below(top)) }
+  if metre == @metres(top) { :at(top) } else { :within(top, metre) }
+}
+
+type Blocked { reason: Text }
+
+// The reach and the metre of it that come next.
+fn World.step(self, from: Place, is_up: Bool, mentions: [Int]) -> (Int, Int) {
+  match from {
+    :within(top, metre) => (top, if is_up { metre } else { metre - 1 })
+    :at(mark) if is_up => {
+      var tops = @above(mark)
+      if tops.is_empty() { fail Blocked { reason: "the map ends at {mark}" } }
+      if tops.size > 1 {
+        tops.retain(top => mentions.any(named => @way_down(named).has(top)))
+      }
+
+      match tops {
+        [] => fail Blocked { reason: "no landmark says which branch was taken at {mark}" }
+        [top] => (top, 0)
+        else => fail Blocked { reason: "its landmarks are on different branches at {mark}" }
+      }
+    }
+    :at(mark) if mark > 0 => (mark, @metres(mark) - 1)
+    :at(mark) => fail Blocked { reason: "the map ends at {mark}" }
+  }
+}
+
+fn World.trail(
+  self,
+  from: Place,
+  is_up: Bool,
+  mentions: [Int] = [],
+  is_left: Bool = true,
+) -> Trail {
+  var places: List<Place> = [from], cells = List<Cell>()
+  loop {
+    (top, metre) = @step(places[cells.size], is_up, mentions) catch e {
+      return Trail { places, cells, obstacle: e.reason }
+    }
+
+    cells.push(Cell { top, metre, is_left })
+    places.push(@place(top, if is_up { metre + 1 } else { metre }))
+  }
+}
+
+fn World.flows(self, from: Place, to: Place) -> Bool { @trail(from, is_up: false).places.has(to) }
+
+// Where an outing starts. It fails with the reason if none of it can be placed.
+fn World.start(self, outing: Outing) -> Place {
+  if outing.age < 0 {
+    fail Blocked { reason: "{outing.date()} is after the report's date" }
   }
 
-  none
+  @check_known(outing.start)
+  var start = Place.at(outing.start), passed = List<Place>(), took_branch = false
+  if outing.measure is some(measure) {
+    for mark in outing.mentions() { @check_known(mark) }
+    way = @trail(start, measure.is_up, outing.mentions())
+    if way.cells.size < measure.steps {
+      fail Blocked { reason: "its start can't be found: {way.obstacle}" }
+    }
+
+    start = way.places[measure.steps]
+    passed = way.places[..measure.steps]
+    took_branch =
+      measure.is_up and passed.any(place => place is :at(mark) and @above(mark).size > 1)
+  }
+
+  for mark in outing.mentions() {
+    @check_known(mark)
+    is_upstream = @flows(:at(mark), start)
+    is_ahead = if outing.is_up { is_upstream } else { @flows(start, :at(mark)) }
+    if not (is_ahead or passed.has(:at(mark)) or (took_branch and is_upstream)) {
+      fail Blocked { reason: "{mark} isn't {outing.heading()}stream of {outing.start_text(" m")}" }
+    }
+  }
+
+  start
+}
+
+fn World.check_known(self, mark: Int) {
+  if @row(mark) is none { fail Blocked { reason: "{mark} isn't on the map" } }
 }
 
 // Every metre ahead of the walker, in order, and what's in the way after those.
 fn World.ahead(self, outing: Outing) -> (List<Cell>, Text) {
-  if @refusal(outing) is some(reason) { return ([], reason) }
-  is_left = outing.is_left_hand != outing.is_up
-  var cells = List<Cell>(), at: Int = outing.start
-  loop {
-    if outing.is_up {
-      var tops = @above(at)
-      if tops.is_empty() { return (cells, "the map ends at {at}") }
-      if tops.size > 1 {
-        tops.retain(top => outing.mentions().any(mark => @way_down(mark).has(top)))
-      }
-
-      if tops.is_empty() {
-        return (cells, "no landmark says which branch was taken at {at}")
-      }
-
-      if tops.size > 1 {
-        return (cells, "its landmarks are on different branches at {at}")
-      }
-
-      at = tops[0]
-      for metre in 0..@metres(at) { cells.push(Cell { top: at, metre, is_left }) }
-    } else {
-      if at <= 0 { return (cells, "the map ends at {at}") }
-      for metre in reverse 0..@metres(at) { cells.push(Cell { top: at, metre, is_left }) }
-      at = @below(at)
-    }
-  }
+  start = @start(outing) catch e { return ([], e.reason) }
+  way = @trail(start, outing.is_up, outing.mentions(), outing.is_left_hand != outing.is_up)
+  (way.cells, way.obstacle)
 }
 
 fn World.walked(self, outing: Outing) -> List<Cell> {
@@ -199,7 +262,7 @@ pub fn Outing.line(self) -> Text {
     "via " + @mentions().map(mark => "{mark}").join(" ")
   }
 
-  "{@date()} {@start} {@heading()} {@steps}m {hand} {@bags} {via}"
+  "{@date()} {@start_text("m")} {@heading()} {@steps}m {hand} {@bags} {via}"
 }
 
 fn World.spot(self, top: Int, metre: Int) -> Text {
@@ -350,4 +413,47 @@ test "a survey matches the model" (reaches: [Reach; 6], size: ReachCount, outing
       gap => (all_rivers[gap.river].name, gap.bank == :left, gap.span.from, gap.span.to)
     ) == world.gaps(cells).map(gap => ("R{gap.river}", gap.is_left, gap.from, gap.to))
   }
+}
+
+// Landmark 1 is a fork of 2 and 3, and 4 is a fork of 5 and 6, above 2.
+fn two_forks() -> World {
+  World {
+    reaches: [(0, 2), (1, 2), (1, 2), (2, 1), (4, 2), (4, 1)].map(((drains_to, metres)) => Reach {
+      drains_to,
+      metres,
+      has_new_name: false,
+      row: 1,
+    }),
+  }
+}
+
+// Few generated outings have a measured start that can be placed, so this tries them all.
+test "every measured start on a river with two forks matches the model" {
+  world = two_forks()
+  (start, is_up, is_above) = (each(0..=6), each(true, false), each(true, false))
+  var log = List<Outing?>()
+  for steps in 1..=7 {
+    for mark in 0..=6 {
+      vias: List<(Mark?, Mark?)> = [(none, none), (mark, none), (mark, 5), (3, mark)]
+      for via in vias {
+        measure = Measure { steps, is_up: is_above }
+        log.push(Outing {
+          age: 0,
+          start,
+          measure,
+          is_up,
+          steps: 3,
+          is_left_hand: true,
+          bags: 1,
+          via,
+        })
+      }
+    }
+  }
+
+  lines = shorthand.read(log.filter_map(outing => outing?.line()).join("\n"))
+  settings = report.Settings { today, days: 1, top: 20, lists_walks: true }
+  written = Report.of(river_map.read(world.map_text(), mouths: 1), lines, settings).text
+  expect written.lines().map(line => line.words().list().join(" "))
+    == world.report(log, 1, 20, true).lines().map(line => "{line}")
 }
