@@ -27,6 +27,7 @@ data ReportOptions {
   top: Count = 10,    // list the N longest lengths
   mouths: Count = 1,  // the map has N separate river systems
   walks: Bool,        // also list where each walk was placed
+  sheet: Bool,        // also give lines for logging each overdue length
 }
 
 Options is cli.Cli { command as "COMMAND" }
@@ -122,6 +123,7 @@ fn run_report(map: cli.File, log: cli.File, options: ReportOptions) -> u8 {
     days: options.days,
     top: options.top,
     lists_walks: options.walks,
+    has_sheet: options.sheet,
   }
 
   written = Report.of(network, read_log(log), settings)

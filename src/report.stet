@@ -7,10 +7,11 @@ import ./overdue { Gap }
 import ./placement { Bank, Snag }
 import ./rivers { River, Spot }
 import ./routes { Stop }
+import ./sheet
 import ./shorthand { Entry, Line }
 import ./survey { Litter, Survey, Walk }
 
-pub data Settings { today: time.Date, days: Size, top: Int, lists_walks: Bool }
+pub data Settings { today: time.Date, days: Size, top: Int, lists_walks: Bool, has_sheet: Bool }
 
 // `is_complete` is false if some line of the log needs attention.
 pub data Report { text: Text, is_complete: Bool }
@@ -88,6 +89,11 @@ fn gap_table(title: Str, network: Network, all_rivers: [River], gaps: [Gap], top
   total = metres(gaps.sum(gap => gap.span.metres()))
   "{title}: {total}, longest {shown.size.with_commas()} of {gaps.size.with_commas()}\n"
     + unicode.format_table(rows, [:right])
+}
+
+fn log_lines(network: Network, all_rivers: [River], gaps: [Gap]) -> Text {
+  "Lines for the log (use one of each pair)\n"
+    + gaps.map(gap => sheet.lines_for(network, all_rivers[gap.river], gap)).join("")
 }
 
 fn walk_table(network: Network, survey: Survey) -> Text {
@@ -192,6 +198,10 @@ pub fn Report.of(network: Network, lines: [Line], settings: Settings) -> Report 
   late_title = "Overdue after {settings.days.with_noun("day", "days")}"
   sections.push(gap_table(late_title, network, all_rivers, late, settings.top))
   sections.push(gap_table("Never visited", network, all_rivers, unvisited, settings.top))
+  if settings.has_sheet and not late.is_empty() {
+    sections.push(log_lines(network, all_rivers, late.first_items(settings.top)))
+  }
+
   if settings.lists_walks { sections.push(walk_table(network, survey)) }
 
   to_fix = problem_rows(network, lines, survey)

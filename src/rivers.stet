@@ -109,9 +109,14 @@ pub fn Spot.on(stretch: Stretch, metres_above: Int) -> Spot {
   Spot { landmark: stretch.bottom, metres_above }
 }
 
+// The index of the highest section that starts at or below the position.
+pub fn River.section_at(self, position: Int) -> Int {
+  @sections.partition_point(section => section.start <= position) - 1
+}
+
 pub fn River.spot(self, network: Network, position: Int) -> Spot {
   require 0 <= position <= @metres
 
-  section = @sections[@sections.partition_point(section => section.start <= position) - 1]
+  section = @sections[@section_at(position)]
   Spot.on(network.stretches[section.stretch], position - section.start)
 }
