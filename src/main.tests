@@ -1056,14 +1056,16 @@ test "the whole report and its exit code match the model" (
   days: Days,
   top: Top,
   lists_walks: Bool,
+  has_sheet: Bool,
 ) with scenarios {
   world = World { reaches: copy reaches[..size] }
-  expected = world.report(log, days, top, lists_walks)
+  expected = world.report(log, days, top, lists_walks, has_sheet)
   lines = log.map(line => line?.line() else "2027-01-09 0 up 1m both 7")
   with_log(lines.join("\n"), () => {
     write_file("map", world.map_text())
     walks = if lists_walks { "--walks" } else { "" }
-    options = "--days {days} --top {top} --mouths {world.mouths()} {walks}"
+    sheet = if has_sheet { "--sheet" } else { "" }
+    options = "--days {days} --top {top} --mouths {world.mouths()} {walks} {sheet}"
     run = run_command("report map log --today {sample.today} {options}")
     expect run.stdout.lines().map(line => line.words().list().join(" "))
       == expected.lines().map(line => "{line}")

@@ -245,6 +245,17 @@ fn World.gaps(self, visited: [Cell]) -> List<Length> {
   found.sorted_by(gap => gap.from - gap.to)
 }
 
+// A length's metres, going upstream.
+fn World.cells(self, length: Length) -> List<Cell> {
+  bank = @course(length.river).flat_map(top => List.filled_by(@metres(top), metre => Cell {
+    top,
+    metre,
+    is_left: length.is_left,
+  }))
+
+  copy bank[length.from..length.to]
+}
+
 pub fn World.map_text(self) -> Text {
   var text = "river,from,to,metres\n"
   for top in @tops() {
@@ -314,17 +325,59 @@ fn World.gap_table(self, title: Str, outings: [Outing], rows: Int) -> Text {
   var text = "{title}: {total} m, longest {min(rows, gaps.size)} of {gaps.size}\n"
   text.add("length river bank from to\n")
   for gap in gaps.first_items(rows) {
-    cells = @course(gap.river).flat_map(top => List.filled_by(@metres(top), metre => (top, metre)))
-    (highest, lowest) = (cells[gap.to - 1], cells[gap.from])
+    cells = @cells(gap)
+    (highest, lowest) = (cells[cells.size - 1], cells[0])
     text.add("{gap.to - gap.from} m R{gap.river} {side(gap.is_left)} ")
-    text.add("{@spot(highest.0, highest.1 + 1)} {@spot(lowest.0, lowest.1)}\n")
+    text.add("{@spot(highest.top, highest.metre + 1)} {@spot(lowest.top, lowest.metre)}\n")
+  }
+
+  text
+}
+
+// A line has `via` if, without one, its start couldn't be found or its walk couldn't be finished.
+fn World.sheet_line(self, length: Length, is_up: Bool) -> Text {
+  cells = @cells(length)
+  highest = cells[cells.size - 1]
+  (top, metre) = if is_up {
+    (cells[0].top, cells[0].metre)
+  } else {
+    (highest.top, highest.metre + 1)
+  }
+
+  start = @place(top, metre)
+  is_found = start is :at(_) or @trail(:at(@below(top)), is_up: true).places.has(start)
+  via = if is_found and @trail(start, is_up).cells.size >= cells.size {
+    ""
+  } else {
+    " via {highest.top}"
+  }
+
+  way = if is_up { "up" } else { "down" }
+  hand = if length.is_left != is_up { "L" } else { "R" }
+  "DATE {@spot(top, metre).replace(" m", "m")} {way} {cells.size}m {hand} BAGS{via}\n"
+}
+
+fn World.sheet(self, outings: [Outing], rows: Int) -> Text {
+  gaps = @gaps(@visited(outings))
+  if gaps.is_empty() { return "" }
+  var text = "\nLines for the log (use one of each pair)\n"
+  for gap in gaps.first_items(rows) {
+    text.add("# R{gap.river}, {side(gap.is_left)} bank\n")
+    text.add(@sheet_line(gap, is_up: false) + @sheet_line(gap, is_up: true))
   }
 
   text
 }
 
 // The report, with one space between words. A none in `log` is a line that can't be read.
-pub fn World.report(self, log: [Outing?], days: Int, rows: Int, lists_walks: Bool) -> Text {
+pub fn World.report(
+  self,
+  log: [Outing?],
+  days: Int,
+  rows: Int,
+  lists_walks: Bool,
+  has_sheet: Bool,
+) -> Text {
   var placed = "", problems = ""
   for at, line in log {
     outing = line else {
@@ -362,6 +415,7 @@ pub fn World.report(self, log: [Outing?], days: Int, rows: Int, lists_walks: Boo
     {@gap_table("Overdue after {counted(days, "day")}", recent, rows)}
     {@gap_table("Never visited", outings, rows)}
     """
+  if has_sheet { text.add(@sheet(recent, rows)) }
   if lists_walks {
     text.add("\nWhere each walk was placed\nline river bank from to bags\n{placed}")
   }
@@ -452,8 +506,8 @@ test "every measured start on a river with two forks matches the model" {
   }
 
   lines = shorthand.read(log.filter_map(outing => outing?.line()).join("\n"))
-  settings = report.Settings { today, days: 1, top: 20, lists_walks: true, has_sheet: false }
+  settings = report.Settings { today, days: 1, top: 20, lists_walks: true, has_sheet: true }
   written = Report.of(river_map.read(world.map_text(), mouths: 1), lines, settings).text
   expect written.lines().map(line => line.words().list().join(" "))
-    == world.report(log, 1, 20, true).lines().map(line => "{line}")
+    == world.report(log, 1, 20, true, true).lines().map(line => "{line}")
 }

@@ -1,3 +1,4 @@
+import ./model { Reach, ReachCount, World }
 import ./river_map
 import ./sample { today }
 
@@ -47,4 +48,37 @@ test "a line is placed, whatever its landmarks are called" {
   entries = shorthand.read(log).filter_map(line => line.entry())
   [down, up] = entries.map(entry => placement.place(network, entry, today)) else panic("a pair")
   expect down.snag is none and down == up
+}
+
+// The bank that each line was placed on in full, as its metres up the river.
+fn filled_in(network: Network, river: River, lines: Str) -> List<(Bank, List<Int>)> {
+  shorthand.read(lines.replace("DATE", "{today}").replace("BAGS", "1")).map(line => {
+    placed = placement.place(network, line.entry() else panic("it's unreadable"), today)
+    expect placed.snag is none
+    metres = placed.pieces.flat_map(piece => {
+      section = river.sections.first_where(section => section.stretch == piece.stretch)
+        else panic("it's on another river")
+      List.filled_by(piece.span.metres(), metre => section.start + piece.span.from + metre)
+    })
+
+    (placed.bank, metres)
+  })
+}
+
+test "either line for any length of any river, filled in, is placed on exactly that length" (
+  reaches: [Reach; 6],
+  size: ReachCount,
+  bank: Bank,
+) {
+  world = World { reaches: copy reaches[..size] }
+  network = river_map.read(world.map_text(), world.mouths())
+  for at, river in rivers.list(network) {
+    for to in 1..=river.metres {
+      for from in 0..to {
+        lines = lines_for(network, river, Gap { river: at, bank, span: Span { from, to } })
+        length = (bank, List.filled_by(to - from, metre => from + metre))
+        expect filled_in(network, river, lines) == [length, length]
+      }
+    }
+  }
 }
