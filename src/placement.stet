@@ -142,7 +142,15 @@ fn measure_start(
   // Someone who walks down a branch may have to name a landmark behind them to say which it is.
   took_branch =
     offset.side is :above and measured.pieces.any(piece => routes.is_branch(network, piece.stretch))
+  prove via.size == entry.via.size and every at, name in entry.via { network.find(name) == via[at] }
+  prove if offset.side is :above {
+    took_branch
+      == any piece in below(network, start, offset.metres) { is_fork_below(network, piece.stretch) }
+  }
+
   for at, landmark in via {
+    invariant every done in via[..at] { is_on_way(network, entry, origin, start, done) }
+
     is_upstream = network.is_at_or_above(landmark, start.landmark)
     is_downstream = network.is_at_or_above(start.landmark, landmark)
       and (landmark != start.landmark or start.metres_below == 0)
@@ -226,15 +234,14 @@ pub proof fn opposite_walks_match(network: Network, there: Entry, back: Entry, t
   require there.heading is :up, back.heading is :down
   require back.metres == there.metres, back.hand != there.hand
 
-  spec up = place(network, there, today)
-  spec down = place(network, back, today)
-
-  claim up.bank == down.bank
-  claim if up.snag is none
-      and not down.pieces.is_empty()
-      and start_of(network, there) is some(start)
-      and end_of_climb(network, start, up.pieces) == start_of(network, back) {
-    up.pieces == down.pieces
+  claim if place(network, there, today) returns up and place(network, back, today) returns down {
+    up.bank == down.bank
+      and if up.snag is none
+          and not down.pieces.is_empty()
+          and start_of(network, there) is some(start)
+          and end_of_climb(network, start, up.pieces) == start_of(network, back) {
+            up.pieces == down.pieces
+          }
   }
 }
 
@@ -243,10 +250,9 @@ pub proof fn opposite_walks_match(network: Network, there: Entry, back: Entry, t
 pub proof fn short_walks_match(network: Network, there: Entry, back: Entry, today: time.Date) {
   require there.heading is :up, back.heading is :down
 
-  spec up = place(network, there, today).pieces
-  spec down = place(network, back, today).pieces
-
-  claim if up.last() is some(last)
+  claim if place(network, there, today) returns Placement { pieces: up, .. }
+      and place(network, back, today) returns Placement { pieces: down, .. }
+      and up.last() is some(last)
       and network.stretches.get(Int(last.stretch)) is some(stretch)
       and is_plausible(network, back, today)
       and start_of(network, back) == Point { landmark: stretch.top }

@@ -40,7 +40,7 @@ spec fn leads_to_any(network: Network, branch: StretchId, via: [LandmarkId]) -> 
 // If another stretch arrives at the same landmark, `via` names something up this one, and nothing
 // up the other.
 pub spec fn has_evidence(network: Network, taken: StretchId, via: [LandmarkId]) -> Bool {
-  every other: StretchId, stretch in network.stretches {
+  Int(taken) < network.stretches.size and every other: StretchId, stretch in network.stretches {
     if other != taken and stretch.bottom == network.stretches[taken].bottom {
       leads_to_any(network, taken, via) and not leads_to_any(network, other, via)
     }
@@ -62,6 +62,7 @@ pub spec fn below(network: Network, from: Point, metres: Int) -> [Piece] {
 
 // The point that's `metres` below another, unless the map ends first.
 pub spec fn point_below(network: Network, from: Point, metres: Int) -> Point? {
+  claim if result is some(point) { point.is_on_map(network) }
   decreases Int(from.landmark)
 
   if not from.is_on_map(network) { return none }
@@ -77,6 +78,7 @@ pub spec fn point_below(network: Network, from: Point, metres: Int) -> Point? {
 
 // The point that's `metres` above another, unless the map or the evidence ends first.
 pub spec fn point_above(network: Network, from: Point, metres: Int, via: [LandmarkId]) -> Point? {
+  claim if result is some(point) { point.is_on_map(network) }
   decreases metres
 
   if not from.is_on_map(network) { return none }
