@@ -128,6 +128,13 @@ fn measure_start(
     start_of(network, entry) == result.0 and result.1 == mentioned(network, entry.via)
   }
 
+  claim if succeeds and offset.side is :above {
+    point_below(network, result.0, offset.metres) == Point { landmark: origin }
+      and every piece in below(network, result.0, offset.metres) {
+        has_evidence(network, piece.stretch, result.1)
+      }
+  }
+
   claim succeeds == fits_map(network, entry)
 
   via = entry.via.map(name => find_landmark(network, name))
@@ -201,6 +208,20 @@ pub fn place(network: Network, entry: Entry, today: time.Date) -> Placement {
     }
   }
 
+  // A measured start is just that far along the river from its landmark, and measuring never goes
+  // up from a fork without evidence.
+  claim if not result.pieces.is_empty() and entry.offset is some(offset) {
+    network.find(entry.start) is some(landmark)
+      and start_of(network, entry) is some(start)
+      and match offset.side {
+        :below => point_below(network, Point { landmark }, offset.metres) == start
+        :above => point_below(network, start, offset.metres) == Point { landmark }
+          and every piece in below(network, start, offset.metres) {
+            has_evidence(network, piece.stretch, mentioned(network, entry.via))
+          }
+      }
+  }
+
   // A plausible walk is followed from its own start for as far as it can be, and no other is.
   claim if not is_plausible(network, entry, today) { result.pieces.is_empty() }
   claim if is_plausible(network, entry, today) and start_of(network, entry) is some(start) {
@@ -242,6 +263,25 @@ pub proof fn opposite_walks_match(network: Network, there: Entry, back: Entry, t
           and end_of_climb(network, start, up.pieces) == start_of(network, back) {
             up.pieces == down.pieces
           }
+  }
+}
+
+// Two walks that go the same way between the same two points are placed alike, whichever landmarks
+// their starts were measured from.
+pub proof fn measured_walks_match(network: Network, one: Entry, other: Entry, today: time.Date) {
+  require one.heading == other.heading, one.metres == other.metres, one.hand == other.hand
+
+  claim if place(network, one, today) returns first
+      and place(network, other, today) returns second
+      and is_plausible(network, one, today)
+      and is_plausible(network, other, today)
+      and start_of(network, one) is some(start)
+      and start_of(network, other) == start {
+    first.bank == second.bank and if one.heading is :down
+        or (first.snag is none and second.snag is none
+          and end_of_climb(network, start, first.pieces) == end_of_climb(network, start, second.pieces)) {
+      first.pieces == second.pieces
+    }
   }
 }
 
