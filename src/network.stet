@@ -136,7 +136,12 @@ pub fn Network.is_at_or_above(self, upper: LandmarkId, lower: LandmarkId) -> Boo
 }
 
 // There's one way down, so water that passes a landmark then goes just where that one's does.
-proof fn flows_through(network: Network, from: LandmarkId, through: LandmarkId, to: LandmarkId) {
+pub proof fn flows_through(
+  network: Network,
+  from: LandmarkId,
+  through: LandmarkId,
+  to: LandmarkId,
+) {
   require flows_to(network, from, through)
   claim if to <= through {
     flows_to(network, from, to) == flows_to(network, through, to)
@@ -147,6 +152,26 @@ proof fn flows_through(network: Network, from: LandmarkId, through: LandmarkId, 
   if from != through and network.landmarks.get(Int(from))?.outflow is some(outflow) {
     flows_through(network, network.stretches[outflow].bottom, through, to)
   }
+}
+
+// Water reaches a fork by just one of its branches.
+pub proof fn one_branch_flows(
+  network: Network,
+  from: LandmarkId,
+  one: StretchId,
+  other: StretchId,
+) {
+  require Int(one) < network.stretches.size, Int(other) < network.stretches.size, one != other
+
+  spec first = network.stretches[one]
+  spec second = network.stretches[other]
+
+  require first.bottom == second.bottom, flows_to(network, from, first.top)
+
+  claim not flows_to(network, from, second.top)
+
+  flows_through(network, from, first.top, second.top)
+  if flows_to(network, from, second.top) { flows_through(network, from, second.top, first.top) }
 }
 
 // A shortcut never leaves the water's own way down.

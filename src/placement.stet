@@ -39,7 +39,7 @@ fn find_landmark(network: Network, name: Str) -> LandmarkId {
   network.find(name) else fail Snag.unknown_landmark(name)
 }
 
-spec fn mentioned(network: Network, names: [Text]) -> [LandmarkId] {
+pub spec fn mentioned(network: Network, names: [Text]) -> [LandmarkId] {
   names.filter_map(name => network.find(name))
 }
 
@@ -230,6 +230,8 @@ pub fn place(network: Network, entry: Entry, today: time.Date) -> Placement {
       :up => climbs_from(network, start, result.pieces)
         and end_of_climb(network, start, result.pieces) is some(end)
         and result.pieces == below(network, end, length_of(result.pieces))
+        and point_above(network, start, entry.metres, mentioned(network, entry.via))
+          == (if result.snag is none { end } else { none })
         and if result.snag is not none {
           end.metres_below == 0 and is_impasse(network, end.landmark, mentioned(network, entry.via))
         }
@@ -277,11 +279,14 @@ pub proof fn measured_walks_match(network: Network, one: Entry, other: Entry, to
       and is_plausible(network, other, today)
       and start_of(network, one) is some(start)
       and start_of(network, other) == start {
-    first.bank == second.bank and if one.heading is :down
-        or (first.snag is none and second.snag is none
-          and end_of_climb(network, start, first.pieces) == end_of_climb(network, start, second.pieces)) {
-      first.pieces == second.pieces
-    }
+    first.bank == second.bank
+      and if one.heading is :down
+          or (first.snag is none
+            and second.snag is none
+            and end_of_climb(network, start, first.pieces)
+              == end_of_climb(network, start, second.pieces)) {
+                first.pieces == second.pieces
+              }
   }
 }
 

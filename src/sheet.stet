@@ -1,11 +1,14 @@
 // Writes the lines that would log a visit to a length of bank, with the date and bags left blank.
+part sheet_proof
+
+import time
 import unicode
-import ./network { LandmarkId, Network }
+import ./network { LandmarkId, Network, StretchId, flows_through, flows_to, one_branch_flows }
 import ./overdue { Gap }
-import ./placement { Bank }
+import ./placement { Bank, is_plausible, mentioned, place, start_of }
 import ./rivers { River, Spot }
-import ./routes { is_branch }
-import ./shorthand { Distance, Hand, Heading }
+import ./routes { Piece, Point, below, has_evidence, is_branch, length_of, point_above, point_on }
+import ./shorthand { Distance, Entry, Hand, Heading }
 import ./spans { Span }
 
 data Template { start: Spot, heading: Heading, metres: Distance, hand: Hand, via: LandmarkId? }
@@ -19,6 +22,8 @@ table hand_for(heading: Heading, bank: Bank) -> Hand {
 
 // Returns none if the length is too long for the log.
 fn template(network: Network, river: River, bank: Bank, span: Span, heading: Heading) -> Template? {
+  claim (result is none) == (span.to - span.from > 999_999_999)
+
   metres = try Distance.of(span.metres())
   sections = river.sections[river.section_at(span.from)..river.section_at(span.to - 1) + 1]
   highest = sections[sections.size - 1].stretch
