@@ -169,9 +169,6 @@ pub proof fn one_branch_flows(
   require first.bottom == second.bottom, flows_to(network, from, first.top)
 
   claim not flows_to(network, from, second.top)
-
-  flows_through(network, from, first.top, second.top)
-  if flows_to(network, from, second.top) { flows_through(network, from, second.top, first.top) }
 }
 
 // A shortcut never leaves the water's own way down.

@@ -156,8 +156,6 @@ fn measure_start(
   }
 
   for at, landmark in via {
-    invariant every done in via[..at] { is_on_way(network, entry, origin, start, done) }
-
     is_upstream = network.is_at_or_above(landmark, start.landmark)
     is_downstream = network.is_at_or_above(start.landmark, landmark)
       and (landmark != start.landmark or start.metres_below == 0)

@@ -117,9 +117,6 @@ proof fn line_down_starts(
       Point { landmark: stretch.bottom },
       via,
     )
-    spec start = Point { landmark: stretch.top, metres_below: stretch.metres - height }
-    prove below(network, start, height)
-      == [Piece { stretch: section.stretch, span: Span { from: 0, to: height } }]
   }
 }
 
@@ -172,7 +169,6 @@ proof fn line_up_climbs(
   }
 
   if point_on(network, lowest.stretch, span.from - lowest.start) is some(start) {
-    prove start_of(network, entry) == start
     river_lies_above(network, river, low, high, span.from, span.to, start, via)
     river_flows(network, river, low, high)
     flows_through(
@@ -268,7 +264,5 @@ proof fn river_lies_above(
     == lowest.stretch
   if low < high {
     river_lies_above(network, river, low + 1, high, lowest.end(network), to, top, via)
-    prove point_above(network, start, to - from, via)
-      == point_above(network, top, to - lowest.end(network), via)
   }
 }
