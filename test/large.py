@@ -33,3 +33,29 @@ report = subprocess.run(
 assert f"Bags: {bags:,}, with 0 unplaced\n" in report, report[:200]
 assert "Bank covered: 1,900,000 m of 4,000,000 m\n" in report, report[:200]
 assert report.endswith("100,000 m  Main   left  m10000  m9000\n"), report[-200:]
+
+
+# Short walks from measured starts chop the banks up. Then either line of each pair on the sheet
+# has to fill its gap, so that nothing is left overdue.
+def sheet_report():
+    return subprocess.run(
+        [os.environ["PROGRAM"], "report", "map.csv", "log", "--today", "2027-01-09"]
+        + ["--sheet", "--top", "1000000"],
+        check=True,
+        stdout=subprocess.PIPE,
+        text=True,
+    ).stdout
+
+
+with open("log", "w") as log:
+    for _ in range(WALKS):
+        n = rng.randrange(10, FORKS - 10)
+        start = f"{rng.randint(1, 500)}m {rng.choice(['above', 'below'])} m{n}"
+        print(f"2027-01-02 {start} up {rng.randint(1, 9)}m {rng.choice('LR')} 1 via m{n + 9}", file=log)
+
+lines = [line for line in sheet_report().splitlines() if line.startswith("DATE ")]
+assert len(lines) > WALKS, len(lines)
+with open("log", "a") as log:
+    for pair in zip(lines[::2], lines[1::2]):
+        print(rng.choice(pair).replace("DATE", "2027-01-09").replace("BAGS", "0"), file=log)
+assert sheet_report().endswith("Overdue after 90 days: none\n\nNever visited: none\n")
