@@ -53,19 +53,49 @@ The log doesn't say where each bag was filled, so a walk's bags are shared by di
 | `--top N` | List the N longest lengths (10). |
 | `--mouths N` | The map has N separate river systems (1). |
 | `--walks` | Also list where each walk was placed. |
+| `--sheet` | Also give lines for logging each overdue length. |
 
 It exits with 0 if all is well, 1 if the report has lines that need attention, 2 for an option or a file that it can't use, or a missing `riverbank.foreign`, 3 if the readers disagree or the old one fails, and 4 if output was lost.
 
 ## The log
     DATE START up|down DISTANCE L|R BAGS [via LANDMARK...] [# note]
 
+START is a landmark, or a distance `above` or `below` one:
+
+    2027-01-04 400m above fork down 600m L 3 via otter-pool
+
 A distance is written as `300m` or `1.2km`. L and R are the walker's own left and right: the side of the river they were on, facing the way they walked. `via` names landmarks that they passed or were heading for, and is what chooses a branch at a fork. `u`, `d`, `left` and `right` work too, and case doesn't matter.
+
+A start is measured along the river, past other landmarks if need be, and the way measured gets no cover and no bags. Measuring up from a fork needs `via`, as walking does, so someone who walks down a branch may name a landmark behind them, as here. If the start can't be found, none of the walk is placed.
 
 A walk that's cut short counts as far as it was followed, and its line needs attention. So beware that `400km` written for `400m` marks the bank as visited, as far as the end of the map or an unsettled fork, until the line is mended.
 
 Write the log by hand, or have the Python module store a walk:
 
     python3 python/cleanup_log.py tmp/walks.log 2027-01-03 mill up 1.2km L 4 via otter-pool
+
+## From a report to a logged visit
+`--sheet` adds a section after "Never visited". For each row under "Overdue", it has the line for walking that length down, and the line for walking it up.
+
+    cp demo/walks.log tmp/walks.log
+    tmp/riverbank report demo/river.csv tmp/walks.log --today 2027-01-09 --sheet
+
+The last of the five overdue rows, and its lines, are:
+
+```text
+1,100 m  Otter Brook  left   spring  400 m above fork
+```
+```text
+# Otter Brook, left bank
+DATE spring down 1100m L BAGS
+DATE 400m above fork up 1100m R BAGS via spring
+```
+
+Whoever clears it takes the line for the way that they went, and fills in the date and the bags. L and R are already swapped for going up.
+
+    python3 python/cleanup_log.py tmp/walks.log 2027-01-09 400m above fork up 1100m R 3 via spring
+
+The next report no longer lists that length. A length of a million kilometres or more is too long for the log, and gets only its note.
 
 ## The map
 A CSV file such as `demo/river.csv`, with the columns `river,from,to,metres` and a row for each stretch, in any order. Water flows from the landmark `from` to the landmark `to`. A landmark's name is one word, and a fork is a landmark that several stretches flow to. A river that splits going down is refused, so map just one channel around an island.
@@ -76,9 +106,11 @@ Other columns are ignored. No cell may have a line break, not even a heading or 
 
 ## What's proved, and what's tested
 Proved, for every network and every entry, whenever the program gets as far as an answer:
-- **Opposite walks match.** The left going up is always the right going down, and the other way round. When a walk up to a landmark and the walk back from it are both placed, they cover the same parts of the same stretches. A walk up that ends between landmarks covers the same as the walk back to its start from the upper one, less the part that it didn't reach.
-- **A walk is followed from its own start, without a break.** Going up, it's only cut short where the map ends or no branch has evidence, and going down, only at a mouth. If any of its distance isn't placed, it's given a reason. None of it is placed if it's dated after the report, or names a landmark that's unknown or off its way. That the reason is the right one is only tested.
-- **No branch without evidence.** An upstream walk is only put on a branch of a fork if its entry names a landmark up that branch, and none up any other.
+- **Opposite walks match.** The left going up is always the right going down, and the other way round. When a walk up to any point and the walk back from it are both placed, they cover the same parts of the same stretches. A walk up that ends between landmarks covers the same as the walk back to its start from the upper one, less the part that it didn't reach.
+- **It doesn't matter which landmark a start is measured from.** A placed walk's start is exactly its distance along the river from its landmark. Two walks that go the same way between the same two points, on the same hand, are placed alike.
+- **A walk is followed from its own start, without a break.** Going up, it's only cut short where the map ends or no branch has evidence, and going down, only at a mouth. If any of its distance isn't placed, it's given a reason. None of it is placed if it's dated after the report, has a start that can't be found, or names a landmark that's unknown or off its way. That the reason is the right one is only tested.
+- **No branch without evidence.** Measuring or walking only goes up from a fork if the entry's `via` names a landmark up that branch, and none up any other.
+- **Either line of a pair on the sheet covers exactly its length.** Filled in with a date that isn't after the report's, it's placed in full, on every metre of that length of bank and no other. Only a length that's too long for the log has no lines. Their text, that it reads back the same, that they have no needless `via`, and which rows get them are only tested.
 - **The map has the stated number of mouths.** A report is only made from a network with as many as `--mouths` says. The refusal's message, and that the other refusals come first, are only tested.
 - **A map only loads if no cell has a line break.** That each of its rows then becomes a stretch is only tested, as is the line that a refusal gives.
 - **Every bag counts once.** The stretches' bags and the unplaced ones add up to those on the log's readable lines. A stretch gets just the shares of the walks on it, and each share, placed or not, is less than a hundredth of a bag from its part of the distance, whichever way it was walked. Which share gets an odd hundredth, and that the printed figures add up too, are only tested.
@@ -96,4 +128,4 @@ Only tested:
 - the options and their defaults, and finding today's date in the machine's time zone
 - the report's text, including cutting each list to `--top` rows and naming where a length begins and ends
 
-The whole printed report and its exit code are also compared with a slow model that steps a metre at a time, on small generated rivers and logs. A map of 20,000 stretches with 200,000 walks takes a few seconds, however far off the landmarks that they name.
+The whole printed report and its exit code are also compared with a slow model that steps a metre at a time, on small generated rivers and logs. A map of 20,000 stretches with 200,000 walks takes a few seconds, however far off their `via` landmarks are. Measuring a start takes as long as walking that far would, so 20,000 starts that are each measured up through 4,000 forks take about 20 seconds.

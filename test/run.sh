@@ -13,3 +13,12 @@ code=0
   > report || code=$?
 test "$code" = 1
 diff "$project/demo/report.txt" report
+
+# README.md's way from a report to a logged visit.
+report() { "$PROGRAM" report "$project/demo/river.csv" walks.log --today 2027-01-09 "$@" || test $? = 1; }
+cp "$project/demo/walks.log" walks.log
+report --sheet > before
+grep -qx 'DATE 400m above fork up 1100m R BAGS via spring' before
+python3 "$project/python/cleanup_log.py" walks.log 2027-01-09 400m above fork up 1100m R 3 via spring
+report > after
+grep -qx 'Overdue after 90 days: 10,500 m, longest 4 of 4' after
