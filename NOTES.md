@@ -1,12 +1,12 @@
 # Notes
 
 ## Open questions
-- Should a map be refused if a landmark's name has a control character? The tables mask one, but the sheet prints a landmark exactly as the map spells it, or its line couldn't be placed. So a map from a stranger could send an escape code to the terminal through `--sheet`.
+- Should a walk that `--since` leaves out still count as a visit? For now it does, so "Overdue", "Never visited" and the sheet are the same with the option as without. The ticket says that such a walk adds no cover, and none of its cases settles this. But dropping it from "Overdue" would send volunteers to bank that was cleared just before the period, against rule 5, and dropping it from "Never visited" would make that title untrue. If a list of the bank that was missed in the period is wanted, it could have a title of its own.
 
 ## Rules that must always hold
 1. The same bank lands on the same stretches and side, whichever way it was walked and whichever landmark its start was measured from.
 2. A metre of bank counts once toward the distance covered, however many walks overlap there.
-3. Every bag counts exactly once: the stretches' printed bags and the unplaced ones add up exactly to the bags on the log's readable lines.
+3. Every bag counts exactly once: the stretches' printed bags, the unplaced ones and those that `--since` leaves out add up exactly to the bags on the log's readable lines.
 4. Neither measuring nor walking goes up from a fork without a landmark that shows which branch it took.
 5. Bank that nobody has visited lately is never hidden, and bank that somebody has is never called overdue.
 6. No report comes from a log that the old reader and the new one read differently.
@@ -31,12 +31,15 @@
 - Hundredths left over from sharing a walk's bags go to the largest remainders. A tie goes to the lowest stretch, and to the unplaced distance last.
 - The `bags` columns always show two decimals. The summary and "Needs attention" show two only where the figure isn't whole, and only exactly one is `1 bag`.
 - Overdue means 90 days without a visit, unless `--days` says otherwise. A visit exactly `--days` ago is still recent. A walk with no bags is a visit.
+- A walk that `--since` leaves out is a visit as far as it can be placed. It never needs attention, and all its bags are left out, even if it's cut short or can't be placed.
+- Without `--today`, `--since` may be no later than the machine's date. That's checked after the map, and before the log is read.
 - A length of bank runs on past landmarks and forks while the river keeps its name, and ends where the name does. So a map is refused if two branches of a fork both have the name of the river below.
 - Equal lengths are listed from the rivers nearest a mouth, counting stretches, then left bank first, then lowest first. Rivers that are equally near go by the order of the map's rows, compared from the mouth up.
 - A line on the sheet has `via` just if it must take a branch at a fork, in measuring or in walking. It names the first landmark at or above the length's upper end.
 - A river that splits going down, as around an island, is refused.
 - A map with a circle or no stretches is refused. So is one with a repeated heading, a row of the wrong length, or a line that ends in CR alone.
 - A line break in a map's cell is an LF or a CR. It's reported ahead of any mistake in the cells' values, with its column's heading, or else that column's number.
+- A landmark's name with a control character (U+0000 to U+001F, or U+007F to U+009F) is refused like any other bad cell, so a map's first bad cell is the one reported. If the name also has a line break, a # or more than one word, the message is about that. Tabs around a name aren't part of it. A river's name may have a control character, which the report masks.
 - A map's mouths are counted after its other checks. A refusal names them in the order that they first appear under `to`, as they're spelt there.
 - The Python module stores a walk without a note, and refuses one that has one. If the disk fills, it fails and leaves the log's lines as they were. It doesn't wait for the disk, so a power cut can lose the latest walks.
 - Files are UTF-8. A log's lines may end in LF, CR LF or CR. Only ASCII spaces part its words, so a line with just a no-break space on it is listed as unreadable.
