@@ -98,7 +98,7 @@ Whoever clears it takes the line for the way that they went, and fills in the da
 The next report no longer lists that length. A length of a million kilometres or more is too long for the log, and gets only its note.
 
 ## The map
-A CSV file such as `demo/river.csv`, with the columns `river,from,to,metres` and a row for each stretch, in any order. Water flows from the landmark `from` to the landmark `to`. A landmark's name is one word, and a fork is a landmark that several stretches flow to. A river that splits going down is refused, so map just one channel around an island.
+A CSV file such as `demo/river.csv`, with the columns `river,from,to,metres` and a row for each stretch, in any order. Water flows from the landmark `from` to the landmark `to`. A landmark's name is one word, with no `#` and no control character. A fork is a landmark that several stretches flow to. A river that splits going down is refused, so map just one channel around an island.
 
 A map has exactly one mouth: a landmark that stretches flow to and none flows from. If yours has separate river systems, give their number with `--mouths`. A map with any other number is refused, and the message names every mouth. That catches a misspelt landmark, which cuts off the river above it. But a slip that spells another real landmark can still go unnoticed.
 

@@ -339,6 +339,18 @@ test "a misspelt landmark doesn't remove a fork" with scenarios {
   })
 }
 
+test "a landmark's name can't send an escape code to the terminal" with scenarios {
+  (name, spelt, option, line) =
+    each(("spring", "spr\u{1b}[2Jing", "--sheet", 6), ("source", "sou\u{9b}rce", "", 2))
+  with_log("2027-01-03 mill up 300m L 2\n", () => {
+    write_file("river.csv", demo_map.replace(name, spelt))
+    expect run_command("report river.csv log --today 2027-01-09 {option}") == CommandResult {
+      exit_code: 2,
+      stderr: "riverbank: river.csv: from: can't have a control character, on line {line}\n",
+    }
+  })
+}
+
 test "--mouths has to be the map's own number, and at least 1" with scenarios {
   with_log("", () => {
     write_file("river.csv", demo_map)

@@ -7,9 +7,13 @@ import unicode { name_key }
 import ./network { LandmarkId, Network, has_one_main_branch, mouth_count }
 import ./shorthand { Distance }
 
-// The log has no way to write a name with a space or a # in it.
+fn is_control(char: Char) -> Bool { Int(char) is 0x00..=0x1f | 0x7f..=0x9f }
+
+// The log has no way to write a name with a space or a # in it. The sheet prints a name as it's
+// spelt, so a control character would reach the terminal.
 type LandmarkName = Text
-  where it.words().count() == 1 and not it.has('#'), "must be one word, with no #"
+  where it.words().count() == 1 and not it.has('#'), "must be one word, with no #",
+    not it.chars.any(char => is_control(char)), "can't have a control character"
 
 type RiverName = Text where not it.is_blank(), "can't be blank"
 

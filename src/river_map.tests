@@ -28,6 +28,40 @@ test "a bad cell is refused" {
   expect read_rows(row) fails :malformed(_)
 }
 
+test "a landmark's name is refused for a control character anywhere in it, and for no other" {
+  char = Char.of(u32(each(0..=0x100))) else panic("it's a character")
+  name = each("{char}ab", "a{char}b", "ab{char}")
+  cell = "\"{name.replace("\"", "\"\"")}\""
+  (row, column) = each(("A,{cell},y,1", "from"), ("A,x,{cell},1", "to"))
+  message = {
+    _ = read_rows("B,z,sea,1\n{row}", mouths: 2)
+    ""
+  } catch error {
+    error.message()
+  }
+
+  is_inside = name == "a{char}b"
+  expect message == match Int(char) {
+    0x0a | 0x0d => "{column}: can't have a line break (is there a stray quote?), on line 3"
+    0x23 => "{column}: must be one word, with no #, on line 3"
+    0x09 | 0x0c | 0x20 if is_inside => "{column}: must be one word, with no #, on line 3"
+    0x09 => ""  // It's trimmed from the cell.
+    0x00..=0x1f | 0x7f..=0x9f => "{column}: can't have a control character, on line 3"
+    else => ""
+  }
+}
+
+test "a name with a control character and another fault is refused for the other" {
+  expect read_rows("A,{each("a\u{1b} b", "a#\u{9b}")},y,1") fails :malformed(
+    "from: must be one word, with no #, on line 2"
+  )
+  expect read_rows("A,\"a\u{1b}\nb\",y,1") fails :line_break("from", 2)
+}
+
+test "a cell that isn't a landmark's name may have a control character" {
+  expect read("river,from,to,metres,note\nA\u{1b},x,y,1,\u{9b}", mouths: 1).stretches.size == 1
+}
+
 test "ditto marks for a river's name don't swallow a stretch" {
   expect read_rows("Alder,source,weir,5\n\",weir,fork,4\n\",fork,mill,3") fails :line_break(
     "river",

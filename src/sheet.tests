@@ -40,7 +40,7 @@ test "the note masks a control character in a river's name" {
 }
 
 test "a line is placed, whatever its landmarks are called" {
-  name = each("above", "BELOW", "via", "up", "5m", "É", "a\u{a0}b", "a\u{200f}", "a\u{1b}b")
+  name = each("above", "BELOW", "via", "up", "5m", "É", "a\u{a0}b", "a\u{200f}")
   rows = "A,f,m,10\nA,{name},f,10\nB,x,f,10\nA,s,{name},10"
   (from, to) = each((0, 20), (5, 15), (20, 25), (25, 30))
   log = lines_on(rows, from, to).replace("DATE", "{today}").replace("BAGS", "1")
