@@ -2,8 +2,8 @@ import ./sample { river, today }
 import ./shorthand
 
 // The gaps on the Alder, which is 1,400 m long, with a limit of 30 days.
-fn alder_gaps(log: Str) -> List<Text> {
-  survey = Survey.of(river(), shorthand.read(log), today)
+fn alder_gaps(log: Str, since: time.Date? = none) -> List<Text> {
+  survey = Survey.of(river(), shorthand.read(log), today, since)
   longest_gaps(rivers.list(river()), survey, date => is_recent(date, today, 30))
     .filter(gap => gap.river == 0)
     .map(gap => "{gap.bank.name} {gap.span.from}-{gap.span.to}")
@@ -26,4 +26,9 @@ test "a visit stops counting the day after the limit" {
 test "a visit in the future, or beyond an unresolved fork, hides nothing" {
   expect alder_gaps("2072-01-09 source down 1400m L 0") == alder_gaps("")
   expect alder_gaps("2027-01-09 quay up 1400m R 0") == ["right 0-1400", "left 500-1400"]
+}
+
+test "a walk that's left out of the period is still a visit" {
+  expect alder_gaps("2026-12-10 source down 1400m L 0", since: today) == ["right 0-1400"]
+  expect alder_gaps("2026-12-09 source down 1400m L 0", since: today) == alder_gaps("")
 }

@@ -17,17 +17,34 @@ pub data Shares { placed: List<Litter>, unplaced: Litter }
 
 pub data Walk { line_number: Int, entry: Entry, placement: Placement, shares: Shares }
 
-// `tallies` has an item for each of the network's stretches.
-pub type Survey { pub readonly tallies: List<Tally>, pub readonly walks: List<Walk> }
+// A walk that's left out adds no bags and no cover. But it's still a visit, or bank that was
+// cleared just before the period would be called overdue.
+pub type Survey {
+  pub readonly since: time.Date?,
+  pub readonly tallies: List<Tally>,  // One for each of the network's stretches.
+  pub readonly walks: List<Walk> = [],
+  pub readonly left_out: List<Walk> = [],
+}
+  claim every walk in @walks { not is_before(walk.entry.date, @since) }
+  claim every walk in @left_out { is_before(walk.entry.date, @since) }
+
   // A stretch's visits are exactly the parts of walks that were placed on it.
   claim every stretch, tally in @tallies {
     every visit: Visit {
-      tally.visits.has(visit) == any walk in @walks { walk.made(visit, stretch) }
+      tally.visits.has(visit) == any walk in @all_walks() { walk.made(visit, stretch) }
     }
   }
 
-  // Its bags are those that the walks' shares give it.
+  // Its bags are those that the period's walks give it.
   claim every stretch, tally in @tallies { tally.bags == @walks.sum(walk => walk.bags_on(stretch)) }
+
+spec fn is_before(date: time.Date, since: time.Date?) -> Bool {
+  since is some(first) and date < first
+}
+
+pub spec fn Survey.all_walks(self) -> [Walk] { @left_out + @walks }
+
+fn Survey.is_in_period(self, date: time.Date) -> Bool { date >= (@since else return true) }
 
 spec fn Walk.made(self, visit: Visit, stretch: Int) -> Bool {
   visit.bank == @placement.bank and visit.date == @entry.date and any piece in @placement.pieces {
@@ -81,21 +98,36 @@ fn share_bags(entry: Entry, pieces: [Piece]) -> Shares {
   Shares { placed, unplaced }
 }
 
+pub fn Survey.bags_left_out(self) -> Int { @left_out.sum(walk => walk.entry.bags) }
+
 spec fn Survey.bags(self) -> Litter {
-  @tallies.sum(tally => tally.bags) + @walks.sum(walk => walk.shares.unplaced)
+  @tallies.sum(tally => tally.bags)
+    + @walks.sum(walk => walk.shares.unplaced)
+    + @left_out.sum(walk => Litter(walk.entry.bags))
 }
 
 fn Survey.add(edit self, take walk: Walk) {
   proved require walk.shares.placed.size == walk.placement.pieces.size
-  claim @bags() == (old self).bags() + (old walk).shares.placed.sum() + (old walk).shares.unplaced
-  claim @walks == (old @walks) + [old walk] and @tallies.size == (old @tallies).size
+  proved require walk.shares.placed.sum() + walk.shares.unplaced == Litter(walk.entry.bags)
+  claim @bags() == (old self).bags() + Litter((old walk).entry.bags)
+  claim @since == old @since and @tallies.size == (old @tallies).size
+  claim if is_before((old walk).entry.date, @since) {
+    @walks == old @walks and @left_out == (old @left_out) + [old walk]
+  } else {
+    @walks == (old @walks) + [old walk] and @left_out == old @left_out
+  }
 
+  is_in_period = @is_in_period(walk.entry.date)
   for at, piece in walk.placement.pieces {
     invariant @tallies.size == (old @tallies).size
     invariant every stretch, tally in @tallies {
       tally.bags
         == (old @tallies)[stretch].bags
-          + share_of(stretch, walk.placement.pieces[..at], walk.shares.placed)
+          + if is_in_period {
+            share_of(stretch, walk.placement.pieces[..at], walk.shares.placed)
+          } else {
+            0
+          }
     }
 
     invariant every stretch, tally in @tallies {
@@ -111,11 +143,11 @@ fn Survey.add(edit self, take walk: Walk) {
     }
 
     edit tally = @tallies[Int(piece.stretch)]
-    tally.bags += walk.shares.placed[at]
+    if is_in_period { tally.bags += walk.shares.placed[at] }
     tally.visits.push(Visit { bank: walk.placement.bank, span: piece.span, date: walk.entry.date })
   }
 
-  @walks.push(walk)
+  if is_in_period { @walks.push(walk) } else { @left_out.push(walk) }
 }
 
 pub spec fn Walk.line(self) -> Line { Line { number: @line_number, reading: :entry(@entry) } }
@@ -125,12 +157,12 @@ spec fn bags_on(line: Line) -> Litter {
 }
 
 pub spec fn Survey.is_on_map(self, network: Network) -> Bool {
-  every walk in @walks {
+  every walk in @all_walks() {
     every piece in walk.placement.pieces { is_on_map(network, piece) }
   }
 }
 
-// Whether any walk was on that metre of that bank, on a date that `counts`.
+// Whether any walk, left out or not, was on that metre of that bank, on a date that `counts`.
 pub spec fn Survey.has_walk(
   self,
   stretch: StretchId,
@@ -138,30 +170,43 @@ pub spec fn Survey.has_walk(
   metre: Int,
   counts: fn(time.Date) -> Bool,
 ) -> Bool {
-  any walk in @walks {
+  any walk in @all_walks() {
     counts(walk.entry.date) and walk.placement.covers(stretch, bank, metre)
   }
 }
 
-pub fn Survey.of(network: Network, lines: [Line], today: time.Date) -> Survey {
-  // Every bag counts exactly once.
+pub fn Survey.of(
+  network: Network,
+  lines: [Line],
+  today: time.Date,
+  since: time.Date? = none,
+) -> Survey {
+  // Every bag counts exactly once: on a stretch, as unplaced, or as left out.
   claim result.bags() == lines.sum(line => bags_on(line))
 
-  // There's a walk for each readable line, placed on this map.
+  // There's a walk for each readable line, placed on this map. It's left out just if it's dated
+  // before `since`.
+  claim result.since == since
   claim result.tallies.size == network.stretches.size and result.is_on_map(network)
-  claim result.walks.map(walk => walk.line()) == lines.filter(line => line.reading is :entry(_))
-  claim every walk in result.walks {
+  claim result.walks.map(walk => walk.line())
+    == lines.filter(line => line.reading is :entry(entry) and not is_before(entry.date, since))
+  claim result.left_out.map(walk => walk.line())
+    == lines.filter(line => line.reading is :entry(entry) and is_before(entry.date, since))
+  claim every walk in result.all_walks() {
     walk.placement == place(network, walk.entry, today)
       and is_shared_by_distance(walk.entry, walk.placement.pieces, walk.shares)
   }
 
-  var survey = Survey { tallies: List.filled(network.stretches.size, Tally {}), walks: [] }
+  var survey = Survey { since, tallies: List.filled(network.stretches.size, Tally {}) }
   for at, line in lines {
-    invariant survey.bags() == lines[..at].sum(done => bags_on(done))
+    invariant survey.since == since and survey.bags() == lines[..at].sum(done => bags_on(done))
     invariant survey.tallies.size == network.stretches.size and survey.is_on_map(network)
-    invariant survey.walks.map(walk => walk.line())
-      == lines[..at].filter(done => done.reading is :entry(_))
-    invariant every walk in survey.walks {
+    invariant survey.walks.map(walk => walk.line()) == lines[..at].filter(
+      done => done.reading is :entry(entry) and not is_before(entry.date, since)
+    )
+    invariant survey.left_out.map(walk => walk.line())
+      == lines[..at].filter(done => done.reading is :entry(entry) and is_before(entry.date, since))
+    invariant every walk in survey.all_walks() {
       walk.placement == place(network, walk.entry, today)
         and is_shared_by_distance(walk.entry, walk.placement.pieces, walk.shares)
     }
@@ -200,7 +245,7 @@ pub proof fn tally_matches_walks(
   claim has_visit(survey.tallies[Int(stretch)].visits, bank, metre, counts)
     == survey.has_walk(stretch, bank, metre, counts)
 
-  prove every walk in survey.walks {
+  prove every walk in survey.all_walks() {
     every piece in walk.placement.pieces {
       if piece.stretch == stretch {
         survey.tallies[Int(stretch)].visits.has(Visit {
@@ -214,17 +259,19 @@ pub proof fn tally_matches_walks(
 }
 
 pub fn Survey.covered_metres(self, network: Network, stretch: StretchId, bank: Bank) -> Int {
-  // Each metre that anyone walked counts once.
+  // Each metre that anyone walked in the period counts once.
   claim result
     == range_list(0, network.stretches[stretch].metres)
       .count(metre => any walk in @walks { walk.placement.covers(stretch, bank, metre) })
 
-  walked = @tally(stretch).visits.filter(visit => visit.bank == bank).map(visit => visit.span)
+  walked = @tally(stretch).visits
+    .filter(visit => visit.bank == bank and @is_in_period(visit.date))
+    .map(visit => visit.span)
   prove every metre: Int {
     spans.covers(walked, metre)
       == any walk in @walks { walk.placement.covers(stretch, bank, metre) }
   } by {
-    tally_matches_walks(self, stretch, bank, metre, _ => true)
+    tally_matches_walks(self, stretch, bank, metre, date => not is_before(date, @since))
   }
 
   spans.covered_metres(walked, network.stretches[stretch].metres)

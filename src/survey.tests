@@ -41,3 +41,22 @@ test "the largest distance and count of bags don't overflow" {
   survey = surveyed(["mill down 999999999m L 999999999"])
   expect survey.bags_below("mill") == 200 and survey.walks[0].shares.unplaced == 999_999_799
 }
+
+// A survey of a period that starts on 2026-12-01.
+fn season(log: Str) -> Survey {
+  Survey.of(river(), shorthand.read(log), today, time.Date { year: 2026, month: 12, day: 1 })
+}
+
+test "a walk before the period adds no bags and no cover, and one on its first day does" {
+  survey = season("2026-12-01 mill up 50m L 3\n2026-11-30 mill up 200m L 4\n2026-12-02 x up 1m L 5")
+  expect survey.bags_below("fork") == 3 and survey.bags_left_out() == 4
+  expect survey.covered_metres(river(), stretch_below("fork"), :right) == 50
+  expect survey.walks.map(walk => walk.line_number) == [1, 3]
+  expect survey.left_out.map(walk => walk.line_number) == [2]
+}
+
+test "all of an earlier walk's bags are left out, however much of it can be placed" {
+  survey = season("2026-11-30 {each("mill", "nowhere")} up 400m L 999999999\n".repeat(5))
+  expect survey.bags_left_out() == 4_999_999_995 and survey.walks.is_empty()
+  expect survey.tallies.all(tally => tally.bags == 0)
+}
