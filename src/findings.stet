@@ -35,8 +35,14 @@ spec fn lists_unwalked(
   }
 }
 
-pub fn Findings.of(network: Network, lines: [Line], today: time.Date, days: Size) -> Findings {
-  claim result.survey == Survey.of(network, lines, today)
+pub fn Findings.of(
+  network: Network,
+  lines: [Line],
+  today: time.Date,
+  since: time.Date?,
+  days: Size,
+) -> Findings {
+  claim result.survey == Survey.of(network, lines, today, since)
 
   // Every stretch is looked at, once, as part of its whole river.
   claim every stretch in 0..network.stretches.size { appearances(result.rivers, stretch) == 1 }
@@ -47,7 +53,7 @@ pub fn Findings.of(network: Network, lines: [Line], today: time.Date, days: Size
   claim is_ranked(result.late) and is_ranked(result.unvisited)
 
   // A metre of bank is overdue just if nobody was there in the last `days` days, and is unvisited
-  // just if nobody ever was.
+  // just if nobody ever was, whichever walks are left out.
   claim lists_unwalked(
     result.late,
     network,
@@ -58,11 +64,11 @@ pub fn Findings.of(network: Network, lines: [Line], today: time.Date, days: Size
   claim lists_unwalked(result.unvisited, network, result.rivers, result.survey, _ => true)
 
   // A mistyped year hides nothing.
-  claim every walk in result.survey.walks {
+  claim every walk in result.survey.all_walks() {
     walk.entry.date <= today or walk.placement.pieces.is_empty()
   }
 
-  survey = Survey.of(network, lines, today)
+  survey = Survey.of(network, lines, today, since)
   all_rivers = rivers.list(network)
   late = overdue.longest_gaps(all_rivers, survey, date => overdue.is_recent(date, today, days))
   unvisited = overdue.longest_gaps(all_rivers, survey, _ => true)

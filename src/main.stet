@@ -23,6 +23,7 @@ type Count = Int where it >= 1
 
 data ReportOptions {
   today: time.Date?,  // report as of this date
+  since: time.Date?,  // leave out the walks before this date
   days: Size = 90,    // a bank is overdue after N days without a visit
   top: Count = 10,    // list the N longest lengths
   mouths: Count = 1,  // the map has N separate river systems
@@ -31,7 +32,7 @@ data ReportOptions {
 }
 
 Options is cli.Cli { command as "COMMAND" }
-ReportOptions is cli.Cli { today as "--today DATE" }
+ReportOptions is cli.Cli { today as "--today DATE", since as "--since DATE" }
 
 // The ways that a run can fail. Each one holds the message for the user.
 type Failure = bad_input(Text) | not_confirmed(Text) | output_lost(Text)
@@ -106,7 +107,13 @@ fn run_report(map: cli.File, log: cli.File, options: ReportOptions) -> u8 {
     }
   }
 
-  // It only exits with 0 once it has printed a report in which every line counted in full.
+  // The period is the one that was asked for. It never starts after the report's date, where it
+  // would leave out a walk with a mistyped year.
+  claim before Report.of(_, _, settings) {
+    settings.since == options.since and if settings.since is some(since) { since <= settings.today }
+  }
+
+  // It only exits with 0 once it has printed a report in which no line needs attention.
   claim if succeeds and result == 0 {
     any Report.of(_, _, _) returned written {
       written.is_complete and any print(text) returned _ { text == written.text }
@@ -118,8 +125,14 @@ fn run_report(map: cli.File, log: cli.File, options: ReportOptions) -> u8 {
     fail Failure.bad_input("{map.text()}: {e.message()}")
   }
 
+  today = options.today else local_date()
+  if options.since is some(since) and since > today {
+    fail Failure.bad_input("--since {since} is after the report's date, {today}")
+  }
+
   settings = report.Settings {
-    today: options.today else local_date(),
+    today,
+    since: options.since,
     days: options.days,
     top: options.top,
     lists_walks: options.walks,

@@ -506,7 +506,15 @@ test "every measured start on a river with two forks matches the model" {
   }
 
   lines = shorthand.read(log.filter_map(outing => outing?.line()).join("\n"))
-  settings = report.Settings { today, days: 1, top: 20, lists_walks: true, has_sheet: true }
+  settings = report.Settings {
+    today,
+    since: none,
+    days: 1,
+    top: 20,
+    lists_walks: true,
+    has_sheet: true,
+  }
+
   written = Report.of(river_map.read(world.map_text(), mouths: 1), lines, settings).text
   expect written.lines().map(line => line.words().list().join(" "))
     == world.report(log, 1, 20, true, true).lines().map(line => "{line}")

@@ -11,7 +11,14 @@ import ./sheet
 import ./shorthand { Entry, Line }
 import ./survey { Litter, Survey, Walk }
 
-pub data Settings { today: time.Date, days: Size, top: Int, lists_walks: Bool, has_sheet: Bool }
+pub data Settings {
+  today: time.Date,
+  since: time.Date?,
+  days: Size,
+  top: Int,
+  lists_walks: Bool,
+  has_sheet: Bool,
+}
 
 // `is_complete` is false if some line of the log needs attention.
 pub data Report { text: Text, is_complete: Bool }
@@ -34,13 +41,20 @@ fn summary(network: Network, survey: Survey, today: time.Date) -> Text {
     }
   }
 
-  """
-    Cleanups up to {today}
+  period = if survey.since is some(since) { "from {since} to" } else { "up to" }
+  var text = """
+    Cleanups {period} {today}
     Walks: {survey.walks.size.with_commas()}
     Bags: {bags_in_sentence(placed + unplaced)}, with {bags_in_sentence(unplaced)} unplaced
     Bank covered: {metres(covered)} of {metres(length)}
 
     """
+  if survey.since is not none {
+    walks = survey.left_out.size.with_noun("walk", "walks")
+    text.add("Left out: {walks} and {survey.bags_left_out().with_noun("bag", "bags")}\n")
+  }
+
+  text
 }
 
 fn stretch_table(network: Network, all_rivers: [River], survey: Survey) -> Text {
@@ -141,7 +155,7 @@ fn describe_snag(network: Network, walk: Walk, snag: Snag) -> Text {
   }
 }
 
-// Every line was read, and every walk was placed in full.
+// Every line was read, and every walk in the period was placed in full.
 spec fn is_all_counted(lines: [Line], survey: Survey) -> Bool {
   lines.all(line => line.reading is :entry(_))
     and survey.walks.all(walk => walk.placement.snag is none)
@@ -182,15 +196,20 @@ fn problem_rows(network: Network, lines: [Line], survey: Survey) -> List<List<Te
 }
 
 pub fn Report.of(network: Network, lines: [Line], settings: Settings) -> Report {
-  claim result.is_complete == is_all_counted(lines, Survey.of(network, lines, settings.today))
+  claim result.is_complete
+    == is_all_counted(lines, Survey.of(network, lines, settings.today, settings.since))
 
-  // The findings are for the whole log, and for the date and limit that were asked for.
-  claim before Findings.of(map, log, today, days) {
-    identical(map, network) and log == lines and today == settings.today and days == settings.days
+  // The findings are for the whole log, and for the dates and limit that were asked for.
+  claim before Findings.of(map, log, today, since, days) {
+    identical(map, network)
+      and log == lines
+      and today == settings.today
+      and since == settings.since
+      and days == settings.days
   }
 
   Findings { survey, rivers: all_rivers, late, unvisited } =
-    Findings.of(network, lines, settings.today, settings.days)
+    Findings.of(network, lines, settings.today, settings.since, settings.days)
   var sections = List<Text>()
   sections.push(summary(network, survey, settings.today))
   sections.push(stretch_table(network, all_rivers, survey))
