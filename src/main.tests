@@ -2,7 +2,7 @@
 import glue
 import sim
 import server/scenarios { CommandResult, move_clock, run_command, start_command, write_file }
-import ./model { Outing, Reach, ReachCount, World }
+import ./model { Outing, Reach, ReachCount, World, days_ago }
 import ./sample
 
 fn with_log(log: Str, time_zone: Str = "UTC", scene: fn()) {
@@ -1347,15 +1347,17 @@ test "the whole report and its exit code match the model" (
   top: Top,
   lists_walks: Bool,
   has_sheet: Bool,
+  period: Days?,
 ) with scenarios {
   world = World { reaches: copy reaches[..size] }
-  expected = world.report(log, days, top, lists_walks, has_sheet)
+  expected = world.report(log, days, top, lists_walks, has_sheet, period.map(age => Int(age)))
   lines = log.map(line => line?.line() else "2027-01-09 0 up 1m both 7")
   with_log(lines.join("\n"), () => {
     write_file("map", world.map_text())
     walks = if lists_walks { "--walks" } else { "" }
     sheet = if has_sheet { "--sheet" } else { "" }
-    options = "--days {days} --top {top} --mouths {world.mouths()} {walks} {sheet}"
+    since = if period is some(age) { "--since {days_ago(age)}" } else { "" }
+    options = "--days {days} --top {top} --mouths {world.mouths()} {walks} {sheet} {since}"
     run = run_command("report map log --today {sample.today} {options}")
     expect run.stdout.lines().map(line => line.words().list().join(" "))
       == expected.lines().map(line => "{line}")

@@ -36,7 +36,12 @@ pub data Outing {
 
 fn Outing.mentions(self) -> List<Int> { [@via.0, @via.1].filter_map(mark => mark.map(n => Int(n))) }
 
-fn Outing.date(self) -> time.Date { today.plus_days(-@age) else panic("that's this year") }
+pub fn days_ago(age: Int) -> time.Date { today.plus_days(-age) else panic("that's this year") }
+
+fn Outing.date(self) -> time.Date { days_ago(@age) }
+
+// `period` is how many days ago `--since` is.
+fn Outing.is_left_out(self, period: Int?) -> Bool { period is some(oldest) and @age > oldest }
 
 fn Outing.heading(self) -> Str {
   if @is_up { "up" } else { "down" }
@@ -285,7 +290,9 @@ fn side(is_left: Bool) -> Str {
   if is_left { "left" } else { "right" }
 }
 
-fn counted(count: Int, noun: Str) -> Text { "{count} {noun}{if count == 1 { "" } else { "s" }}" }
+fn counted(count: Int, noun: Str) -> Text {
+  "{count.with_commas()} {noun}{if count == 1 { "" } else { "s" }}"
+}
 
 fn two_places(hundredths: Int) -> Text {
   "{(hundredths / 100).with_commas()}.{(hundredths % 100).zero_pad(2)}"
@@ -377,6 +384,7 @@ pub fn World.report(
   rows: Int,
   lists_walks: Bool,
   has_sheet: Bool,
+  period: Int? = none,
 ) -> Text {
   var placed = "", problems = ""
   for at, line in log {
@@ -385,6 +393,7 @@ pub fn World.report(
       continue
     }
 
+    if outing.is_left_out(period) { continue }
     cells = @walked(outing)
     shares = @shares(outing)
     for top in reverse shares.keys().filter(top => top > 0) {
@@ -402,18 +411,27 @@ pub fn World.report(
     }
   }
 
-  outings = log.filter_map(line => line)
-  recent = outings.filter(outing => outing.age <= days)
+  ever = log.filter_map(line => line)
+  recent = ever.filter(outing => outing.age <= days)
+  outings = ever.filter(outing => not outing.is_left_out(period))
+  var dates = "up to {today}", left_out = ""
+  if period is some(oldest) {
+    earlier = ever.filter(outing => outing.is_left_out(period))
+    dates = "from {days_ago(oldest)} to {today}"
+    left_out = "Left out: {counted(earlier.size, "walk")} and "
+      + "{counted(earlier.sum(outing => Int(outing.bags)), "bag")}\n"
+  }
+
   bags = outings.sum(outing => Int(outing.bags))
   var text = """
-    Cleanups up to {today}
+    Cleanups {dates}
     Walks: {outings.size}
     Bags: {bags.with_commas()}, with {figure(@bags(outings, 0))} unplaced
     Bank covered: {@visited(outings).size} m of {2 * @tops().sum(top => @metres(top))} m
-
+    {left_out}
     {@stretch_table(outings)}
     {@gap_table("Overdue after {counted(days, "day")}", recent, rows)}
-    {@gap_table("Never visited", outings, rows)}
+    {@gap_table("Never visited", ever, rows)}
     """
   if has_sheet { text.add(@sheet(recent, rows)) }
   if lists_walks {
