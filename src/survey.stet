@@ -98,7 +98,11 @@ fn share_bags(entry: Entry, pieces: [Piece]) -> Shares {
   Shares { placed, unplaced }
 }
 
-pub fn Survey.bags_left_out(self) -> Int { @left_out.sum(walk => walk.entry.bags) }
+pub fn Survey.bags_left_out(self) -> Int {
+  claim 100 * result == @left_out.sum(walk => Litter(walk.entry.bags)).units
+
+  @left_out.sum(walk => walk.entry.bags)
+}
 
 spec fn Survey.bags(self) -> Litter {
   @tallies.sum(tally => tally.bags)
@@ -120,6 +124,9 @@ fn Survey.add(edit self, take walk: Walk) {
   is_in_period = @is_in_period(walk.entry.date)
   for at, piece in walk.placement.pieces {
     invariant @tallies.size == (old @tallies).size
+    invariant @tallies.sum(tally => tally.bags)
+      == (old @tallies).sum(tally => tally.bags)
+        + if is_in_period { walk.shares.placed[..at].sum() } else { 0 }
     invariant every stretch, tally in @tallies {
       tally.bags
         == (old @tallies)[stretch].bags
