@@ -103,8 +103,18 @@ fn check_mouths(network: Network, stated: Int) {
   }
 }
 
+spec fn has_no_control(name: Str) -> Bool {
+  every char in name.chars { 31 < Int(char) < 127 or Int(char) > 159 }
+}
+
+spec fn has_printable_names(network: Network) -> Bool {
+  every landmark in network.landmarks { has_no_control(landmark.name) }
+}
+
 // Builds the network upward from its mouths, so the rows can come in any order.
 fn build(rows: [Row]) -> Network {
+  claim if succeeds { has_printable_names(result) }
+
   if rows.is_empty() { fail MapError.empty }
   var tops = Set<Text>()
   for row in rows {
@@ -113,6 +123,8 @@ fn build(rows: [Row]) -> Network {
 
   var network = Network.new(), waiting = Deque<LandmarkId>()
   for row in rows {
+    invariant has_printable_names(network)
+
     if not tops.has(name_key(row.to)) and network.find(row.to) is none {
       waiting.push_back(network.add_mouth(row.to))
     }
@@ -120,8 +132,12 @@ fn build(rows: [Row]) -> Network {
 
   arriving = rows.group_by(row => name_key(row.to))
   while waiting.pop_front() is some(bottom) {
+    invariant has_printable_names(network)
+
     inflows = arriving.get(name_key(network.landmarks[bottom].name)) else continue
     for row in inflows {
+      invariant has_printable_names(network)
+
       waiting.push_back(network.add_above(bottom, row.from, row.river, row.metres))
     }
   }
@@ -138,7 +154,7 @@ fn build(rows: [Row]) -> Network {
 // `mouths` is how many separate river systems the map should have.
 pub fn read(text: Str, mouths: Int) -> Network {
   claim if succeeds {
-    has_one_main_branch(result) and mouth_count(result) == mouths
+    has_one_main_branch(result) and mouth_count(result) == mouths and has_printable_names(result)
   }
 
   claim if succeeds { is_unwrapped(csv.table_of(csv.without_bom(text, true), ',')) }
