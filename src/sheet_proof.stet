@@ -107,16 +107,6 @@ proof fn line_down_starts(
   if height < stretch.metres {
     spec via = mentioned(network, entry.via)
     shows_section(network, river, high, high, via)
-    river_lies_above(
-      network,
-      river,
-      high,
-      high,
-      section.start,
-      to,
-      Point { landmark: stretch.bottom },
-      via,
-    )
   }
 }
 

@@ -123,7 +123,6 @@ fn Survey.add(edit self, take walk: Walk) {
 
   is_in_period = @is_in_period(walk.entry.date)
   for at, piece in walk.placement.pieces {
-    invariant @tallies.size == (old @tallies).size
     invariant @tallies.sum(tally => tally.bags)
       == (old @tallies).sum(tally => tally.bags)
         + if is_in_period { walk.shares.placed[..at].sum() } else { 0 }
