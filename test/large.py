@@ -15,14 +15,15 @@ with open("map.csv", "w") as rows:
         print(f"Main,m{n},m{n - 1},100\nBrook {n},b{n},m{n},100", file=rows)
 
 # The first walk goes up the whole right bank. The rest stay on the main river's left, below m9000.
-bags = 7
+bags, longest = 7, {}
 with open("log", "w") as log:
     print(f"2027-01-01 m0 up 1000km L 7 via m{FORKS}", file=log)
     print("2027-01-01 m9000 down 900km L 0", file=log)
     for _ in range(WALKS - 2):
-        start, count = rng.randrange(8_000), rng.randrange(9)
+        start, count, metres = rng.randrange(8_000), rng.randrange(9), rng.randint(1, 900)
         bags += count
-        print(f"2027-01-02 m{start} up {rng.randint(1, 900)}m R {count} via m{start + 10}", file=log)
+        longest[start] = max(metres, longest.get(start, 0))
+        print(f"2027-01-02 m{start} up {metres}m R {count} via m{start + 10}", file=log)
 
 report = subprocess.run(
     [os.environ["PROGRAM"], "report", "map.csv", "log", "--today", "2027-01-09", "--top", "1"],
@@ -33,6 +34,20 @@ report = subprocess.run(
 assert f"Bags: {bags:,}, with 0 unplaced\n" in report, report[:200]
 assert "Bank covered: 1,900,000 m of 4,000,000 m\n" in report, report[:200]
 assert report.endswith("100,000 m  Main   left  m10000  m9000\n"), report[-200:]
+
+# A period that leaves out the two long walks loses their bags and cover, but not their visits.
+walked = {100 * start + step for start, metres in longest.items() for step in range(metres)}
+season = subprocess.run(
+    [os.environ["PROGRAM"], "report", "map.csv", "log", "--today", "2027-01-09", "--top", "1"]
+    + ["--since", "2027-01-02"],
+    check=True,
+    stdout=subprocess.PIPE,
+    text=True,
+).stdout
+assert f"Walks: {WALKS - 2:,}\nBags: {bags - 7:,}, with 0 unplaced\n" in season, season[:200]
+assert f"Bank covered: {len(walked):,} m of 4,000,000 m\n" in season, season[:200]
+assert "Left out: 2 walks and 7 bags\n" in season, season[:200]
+assert season.split("\n\n")[2:] == report.split("\n\n")[2:], season[-400:]
 
 
 # Short walks from measured starts chop the banks up. Then either line of each pair on the sheet
