@@ -49,6 +49,7 @@ The log doesn't say where each bag was filled, so a walk's bags are shared by di
 | Option | Meaning |
 |-|-|
 | `--today DATE` | Report as of this date, and not the machine's. |
+| `--since DATE` | Leave out the walks before this date. |
 | `--days N` | A bank is overdue after N days without a visit (90). |
 | `--top N` | List the N longest lengths (10). |
 | `--mouths N` | The map has N separate river systems (1). |
@@ -56,6 +57,32 @@ The log doesn't say where each bag was filled, so a walk's bags are shared by di
 | `--sheet` | Also give lines for logging each overdue length. |
 
 It exits with 0 if all is well, 1 if the report has lines that need attention, 2 for an option or a file that it can't use, or a missing `riverbank.foreign`, 3 if the readers disagree or the old one fails, and 4 if output was lost.
+
+## A season's report
+    tmp/riverbank report demo/river.csv demo/walks.log --today 2027-01-09 --since 2026-12-01 --top 3
+
+`--since` leaves out the demo's walk in August, so the report begins:
+
+```text
+Cleanups from 2026-12-01 to 2027-01-09
+Walks: 4
+Bags: 24, with 1 unplaced
+Bank covered: 3,200 m of 14,800 m
+Left out: 1 walk and 6 bags
+
+Bags per stretch (left and right are looking downstream)
+river        from        to           length  left covered  right covered   bags
+Alder        source      weir        2,500 m           0 m            0 m   0.00
+Alder        weir        fork        1,400 m           0 m            0 m   0.00
+Alder        fork        mill          800 m         800 m          800 m  13.20
+Alder        mill        quay        1,200 m           0 m        1,200 m   7.80
+Otter Brook  spring      otter-pool    900 m           0 m            0 m   0.00
+Otter Brook  otter-pool  fork          600 m         400 m            0 m   2.00
+```
+
+A walk on the date itself is in, and the date can't be after the report's. A walk that's left out adds no bags and no cover, isn't listed by `--walks`, and doesn't need attention. An unreadable line still does, whatever its date, and so does a walk dated after the report.
+
+A walk that's left out is still a visit, so "Overdue", "Never visited" and the sheet are the same as without `--since`. To see the mistakes in earlier walks that might affect those, run the report without it.
 
 ## The log
     DATE START up|down DISTANCE L|R BAGS [via LANDMARK...] [# note]
@@ -112,15 +139,16 @@ Proved, for every network and every entry, whenever the program gets as far as a
 - **No branch without evidence.** Measuring or walking only goes up from a fork if the entry's `via` names a landmark up that branch, and none up any other.
 - **Either line of a pair on the sheet covers exactly its length.** Filled in with a date that isn't after the report's, it's placed in full, on every metre of that length of bank and no other. Only a length that's too long for the log has no lines. Their text, that it reads back the same, that they have no needless `via`, and which rows get them are only tested.
 - **The map has the stated number of mouths.** A report is only made from a network with as many as `--mouths` says. The refusal's message, and that the other refusals come first, are only tested.
-- **A map only loads if no cell has a line break.** That each of its rows then becomes a stretch is only tested, as is the line that a refusal gives.
-- **Every bag counts once.** The stretches' bags and the unplaced ones add up to those on the log's readable lines. A stretch gets just the shares of the walks on it, and each share, placed or not, is less than a hundredth of a bag from its part of the distance, whichever way it was walked. Which share gets an odd hundredth, and that the printed figures add up too, are only tested.
-- **Overlaps count once.** The distance covered on a stretch's bank is the number of its metres that any readable line's walk was placed on. Adding those up for the summary is only tested.
-- **Overdue bank is never hidden, and visited bank is never called overdue.** A metre of any stretch is in the overdue lengths just if no walk was placed there in the last `--days` days, counting a visit exactly that long ago. It's in the never-visited lengths just if none was at all.
+- **A map only loads if no cell has a line break, and no landmark's name has a control character.** That each of its rows then becomes a stretch is only tested, as are a refusal's message and line, and that other names are accepted.
+- **Every bag counts once.** The stretches' bags, the unplaced ones and those that are left out add up to those on the log's readable lines. A stretch gets just the shares of the period's walks on it, and each share, placed or not, is less than a hundredth of a bag from its part of the distance, whichever way it was walked. Which share gets an odd hundredth, and that the printed figures add up too, are only tested.
+- **A walk is left out just if it's dated before `--since`.** No report is made with a `--since` after its own date, so a walk dated after the report is never left out. The refusal's message, and which walks `--walks` lists, are only tested.
+- **Overlaps count once.** The distance covered on a stretch's bank is the number of its metres that any of the period's walks was placed on. Adding those up for the summary is only tested.
+- **Overdue bank is never hidden, and visited bank is never called overdue.** A metre of any stretch is in the overdue lengths just if no walk was placed there in the last `--days` days, counting a visit exactly that long ago. It's in the never-visited lengths just if none was at all. Both count the walks that `--since` leaves out.
 - **Lengths are whole, and in order.** No two in a list overlap or touch on the same river's bank, and a river runs on for as long as it keeps its name. The longest come first, and equal ones go by river, then left bank first, then lowest first. The order of the rivers themselves is only tested.
 - **The readers are compared in full.** A report is made from just the lines that the new reader found, and only after the old one, given the same text, found the same entries on the same lines. That a log they agree on does get a report is only tested.
-- **A report's exit code 0 means that everything counted.** A report is marked complete just if every line was read and every walk was placed in full. Unless it's asked for `--help`, `report` only exits with 0 after printing such a report. That isn't so of `compare`, whose 0 only says that the readers agree, even on lines that neither can read. Refusing a bad command line, and the other exit codes, are only tested.
+- **A report's exit code 0 means that everything counted.** A report is marked complete just if every line was read and every walk that isn't left out was placed in full. Unless it's asked for `--help`, `report` only exits with 0 after printing such a report. That isn't so of `compare`, whose 0 only says that the readers agree, even on lines that neither can read. Refusing a bad command line, and the other exit codes, are only tested.
 
-But for the one about line breaks, the proofs start from the entries and the network that were read, and stop at the numbers and lists that the report is written from. They take the lookup of a landmark's name, and whether two river names are the same, as given. They don't rule out a panic: indexes and sums are checked at run time.
+But for the one about loading a map, the proofs start from the entries and the network that were read, and stop at the numbers and lists that the report is written from. They take the lookup of a landmark's name, and whether two river names are the same, as given. They don't rule out a panic: indexes and sums are checked at run time.
 
 Only tested:
 - both readers, and the Python module's storing, also on a full disk

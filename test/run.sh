@@ -14,6 +14,15 @@ code=0
 test "$code" = 1
 diff "$project/demo/report.txt" report
 
+# README.md's season. Its lists of bank, and the line that needs attention, are the whole log's.
+code=0
+"$PROGRAM" report "$project/demo/river.csv" "$project/demo/walks.log" --today 2027-01-09 \
+  --since 2026-12-01 --top 3 > season || code=$?
+test "$code" = 1
+grep -A 13 '^Cleanups from' "$project/README.md" > shown
+head -n 14 season | diff shown -
+test "$(sed -n '/^Overdue/,$p' season)" = "$(sed -n '/^Overdue/,$p' report)"
+
 # README.md's way from a report to a logged visit.
 report() { "$PROGRAM" report "$project/demo/river.csv" walks.log --today 2027-01-09 "$@" || test $? = 1; }
 cp "$project/demo/walks.log" walks.log
