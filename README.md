@@ -132,28 +132,39 @@ A map has exactly one mouth: a landmark that stretches flow to and none flows fr
 Other columns are ignored. No cell may have a line break, not even a heading or a cell of those columns, because two stray quotes, such as ditto marks, make one cell of all the rows between them. This refuses a spreadsheet's wrapped notes too, so put each note on one line.
 
 ## What's proved, and what's tested
-Proved, for every network and every entry, whenever the program gets as far as an answer:
-- **Opposite walks match.** The left going up is always the right going down, and the other way round. When a walk up to any point and the walk back from it are both placed, they cover the same parts of the same stretches. A walk up that ends between landmarks covers the same as the walk back to its start from the upper one, less the part that it didn't reach.
-- **It doesn't matter which landmark a start is measured from.** A placed walk's start is exactly its distance along the river from its landmark. Two walks that go the same way between the same two points, on the same hand, are placed alike.
-- **A walk is followed from its own start, without a break.** Going up, it's only cut short where the map ends or no branch has evidence, and going down, only at a mouth. If any of its distance isn't placed, it's given a reason. None of it is placed if it's dated after the report, has a start that can't be found, or names a landmark that's unknown or off its way. That the reason is the right one is only tested.
-- **No branch without evidence.** Measuring or walking only goes up from a fork if the entry's `via` names a landmark up that branch, and none up any other.
-- **Either line of a pair on the sheet covers exactly its length.** Filled in with a date that isn't after the report's, it's placed in full, on every metre of that length of bank and no other. Only a length that's too long for the log has no lines. Their text, that it reads back the same, that they have no needless `via`, and which rows get them are only tested.
-- **The map has the stated number of mouths.** A report is only made from a network with as many as `--mouths` says. The refusal's message, and that the other refusals come first, are only tested.
-- **A map only loads if no cell has a line break, and no landmark's name has a control character.** That each of its rows then becomes a stretch is only tested, as are a refusal's message and line, and that other names are accepted.
-- **Every bag counts once.** The stretches' bags, the unplaced ones and those that are left out add up to those on the log's readable lines. A stretch gets just the shares of the period's walks on it, and each share, placed or not, is less than a hundredth of a bag from its part of the distance, whichever way it was walked. Which share gets an odd hundredth, and that the printed figures add up too, are only tested.
-- **A walk is left out just if it's dated before `--since`.** No report is made with a `--since` after its own date, so a walk dated after the report is never left out. The refusal's message, and which walks `--walks` lists, are only tested.
-- **Overlaps count once.** The distance covered on a stretch's bank is the number of its metres that any of the period's walks was placed on. Adding those up for the summary is only tested.
-- **Overdue bank is never hidden, and visited bank is never called overdue.** A metre of any stretch is in the overdue lengths just if no walk was placed there in the last `--days` days, counting a visit exactly that long ago. It's in the never-visited lengths just if none was at all. Both count the walks that `--since` leaves out.
-- **Lengths are whole, and in order.** No two in a list overlap or touch on the same river's bank, and a river runs on for as long as it keeps its name. The longest come first, and equal ones go by river, then left bank first, then lowest first. The order of the rivers themselves is only tested.
-- **The readers are compared in full.** A report is made from just the lines that the new reader found, and only after the old one, given the same text, found the same entries on the same lines. That a log they agree on does get a report is only tested.
-- **A report's exit code 0 means that everything counted.** A report is marked complete just if every line was read and every walk that isn't left out was placed in full. Unless it's asked for `--help`, `report` only exits with 0 after printing such a report. That isn't so of `compare`, whose 0 only says that the readers agree, even on lines that neither can read. Refusing a bad command line, and the other exit codes, are only tested.
+These rules are proved for every map and log.
 
-But for the one about loading a map, the proofs start from the entries and the network that were read, and stop at the numbers and lists that the report is written from. They take the lookup of a landmark's name, and whether two river names are the same, as given. They don't rule out a panic: indexes and sums are checked at run time.
+Placing a walk:
+- **Opposite walks match.** The left going up is the right going down, and the other way round. If a walk up to any point and the walk back are both placed in full, they cover the same parts of the same stretches.
+- **It doesn't matter which landmark a start is measured from.** A placed walk starts exactly the stated distance along the river from its landmark. If two walks go the same way between the same two points on the same side, and both are placed in full, they cover the same bank.
+- **A walk is followed from its start, without a break.** It's only cut short where the map ends, or going up, at a fork that its `via` doesn't settle. None of it is placed if it's dated after the report, its start can't be found, or it names a landmark that's unknown or off its way. A walk that isn't placed in full is given a reason. That it's the right reason is only tested.
+- **No branch without evidence.** Measuring or walking only goes up from a fork if `via` names a landmark up that branch, and none up any other.
+
+Counting:
+- **Every bag on a readable line counts once:** on a stretch, as unplaced, or as left out by `--since`.
+- **A walk's bags are shared by distance.** Each share is less than a hundredth of a bag from the exact proportion. A stretch gets just its shares of the walks that aren't left out. Which share gets an odd hundredth is only tested.
+- **Overlaps count once.** The distance covered on a stretch's bank is the number of its metres that any walk was placed on, apart from walks that are left out.
+- **A walk is left out just if it's dated before `--since`.** That date is never after the report's.
+
+Overdue bank:
+- **A metre of bank is overdue just if no walk was placed on it in the last `--days` days.** A walk exactly that long ago counts. The metre is never visited just if no walk was placed on it at all. Both count the walks that `--since` leaves out. This goes by where walks were placed, so a mistyped line can hide overdue bank, or leave cleared bank overdue.
+- **Lengths are whole, and longest first.** A length runs on until the river changes its name or ends, or it meets visited bank. Equal lengths go by river, then left bank first, then lowest first. The order of the rivers is only tested.
+- **Either line of a pair on the sheet covers exactly its length of bank,** and is placed in full, unless it's dated after the report. This is proved of the line's start, direction, distance, side and `via`. That its text reads back the same, and has no needless `via`, is only tested.
+
+Before and after a report:
+- **A report is only made from a map with as many mouths as `--mouths` says.**
+- **A map only loads if no cell has a line break, and no landmark's name has a control character.**
+- **A report is only made if both readers found the same entries on the same lines.** It's made from just those lines.
+- **If a report exits with 0, every line was readable, and every walk that isn't left out was placed in full.** With `--since`, 0 says nothing about whether the earlier walks could be placed, though they still affect "Overdue", "Never visited" and the sheet. From `compare`, 0 only means that the readers agree, even on lines that neither can read.
+
+Apart from those checks on the files, the proofs start from the stretches and entries that were read, and stop at the numbers and lists that the report is written from. They don't show that the program always gets as far as a report: indexes and sums are checked as it runs, and a failed check would stop it.
 
 Only tested:
-- both readers, and the Python module's storing, also on a full disk
-- the rest of reading the map, also on generated rows and with stray quotes, and looking up its names
-- the options and their defaults, and finding today's date in the machine's time zone
-- the report's text, including cutting each list to `--top` rows and naming where a length begins and ends
+- that both readers read the log correctly, and that the Python module stores a walk, also on a full disk
+- that each row of the map becomes a stretch, also with generated rows and stray quotes
+- finding a landmark by its name, and telling whether two river names are the same
+- that a good map and log get a report, and each refusal's message, order and exit code
+- reading the options and their defaults, and finding today's date in the machine's time zone
+- the printed report: its totals and figures, cutting each list to `--top` rows, naming where a length begins and ends, and which rows `--walks` and the sheet show
 
-The whole printed report and its exit code are also compared with a slow model that steps a metre at a time, on small generated rivers and logs. A map of 20,000 stretches with 200,000 walks takes a few seconds, however far off their `via` landmarks are. Measuring a start takes as long as walking that far would, so 20,000 starts that are each measured up through 4,000 forks take about 20 seconds.
+The whole printed report and its exit code are also compared with a slow model that steps a metre at a time, on small generated rivers and logs. A map of 20,000 stretches with 200,000 walks takes a few seconds, however far off their `via` landmarks are. Time and memory grow with the stretches that each walk crosses: at 50 each, that's 1.5 GB. Measuring a start takes as long as walking that far would, so 20,000 starts that are each measured up through 4,000 forks take about 20 seconds.
