@@ -1158,6 +1158,100 @@ test "a walk that's left out doesn't need attention" with scenarios {
   })
 }
 
+test "an earlier walk's mistake doesn't hide overdue bank without a warning" with scenarios {
+  with_log("2026-11-30 source down 400km L 3", () => {
+    write_file("map", demo_map)
+    expect run_command("report map log --today 2027-01-09 --since 2026-12-01 --top 2")
+      == CommandResult {
+        exit_code: 1,
+        stdout: """
+          Cleanups from 2026-12-01 to 2027-01-09
+          Walks: 0
+          Bags: 0, with 0 unplaced
+          Bank covered: 0 m of 14,800 m
+          Left out: 1 walk and 3 bags
+
+          Bags per stretch (left and right are looking downstream)
+          river        from        to           length  left covered  right covered  bags
+          Alder        source      weir        2,500 m           0 m            0 m  0.00
+          Alder        weir        fork        1,400 m           0 m            0 m  0.00
+          Alder        fork        mill          800 m           0 m            0 m  0.00
+          Alder        mill        quay        1,200 m           0 m            0 m  0.00
+          Otter Brook  spring      otter-pool    900 m           0 m            0 m  0.00
+          Otter Brook  otter-pool  fork          600 m           0 m            0 m  0.00
+
+          Overdue after 90 days: 8,900 m, longest 2 of 3
+           length  river        bank   from    to
+          5,900 m  Alder        right  source  quay
+          1,500 m  Otter Brook  left   spring  fork
+
+          Never visited: 8,900 m, longest 2 of 3
+           length  river        bank   from    to
+          5,900 m  Alder        right  source  quay
+          1,500 m  Otter Brook  left   spring  fork
+
+          Needs attention
+          line 1  left out, with 394,100 m unplaced: the map ends at quay
+
+          """,
+      }
+  })
+}
+
+test "a walk that's left out needs attention for --days days, in the order of the lines"
+    with scenarios {
+  log = """
+    2027-01-04 mill up 1km L 5
+    2026-12-09 mil down 1200m L 2
+    2026-12-10 mil down 1200m R 4
+    2026-12-20 mill up 1km R 10
+    2026-12-21 source down 2500m L 1
+    """
+  with_log(log, () => {
+    write_file("map", demo_map)
+    expect run_command(
+      "report map log --today 2027-01-09 --since 2027-01-01 --days 30 --top 1 --walks"
+    )
+      == CommandResult {
+        exit_code: 1,
+        stdout: """
+          Cleanups from 2027-01-01 to 2027-01-09
+          Walks: 1
+          Bags: 5, with 1 unplaced
+          Bank covered: 800 m of 14,800 m
+          Left out: 4 walks and 17 bags
+
+          Bags per stretch (left and right are looking downstream)
+          river        from        to           length  left covered  right covered  bags
+          Alder        source      weir        2,500 m           0 m            0 m  0.00
+          Alder        weir        fork        1,400 m           0 m            0 m  0.00
+          Alder        fork        mill          800 m           0 m          800 m  4.00
+          Alder        mill        quay        1,200 m           0 m            0 m  0.00
+          Otter Brook  spring      otter-pool    900 m           0 m            0 m  0.00
+          Otter Brook  otter-pool  fork          600 m           0 m            0 m  0.00
+
+          Overdue after 30 days: 10,700 m, longest 1 of 6
+           length  river  bank   from    to
+          3,900 m  Alder  right  source  fork
+
+          Never visited: 10,700 m, longest 1 of 6
+           length  river  bank   from    to
+          3,900 m  Alder  right  source  fork
+
+          Where each walk was placed
+          line  river  bank   from  to    bags
+             1  Alder  right  fork  mill  4.00
+
+          Needs attention
+          line 1  200 m and 1 bag unplaced: no landmark says which branch was taken at fork
+          line 3  left out, with 1,200 m unplaced: mil isn't on the map
+          line 4  left out, with 200 m unplaced: no landmark says which branch was taken at fork
+
+          """,
+      }
+  })
+}
+
 test "an unreadable line, or a walk after the report, needs attention whatever the period"
     with scenarios {
   log = """
