@@ -393,8 +393,16 @@ pub fn World.report(
       continue
     }
 
-    if outing.is_left_out(period) { continue }
     cells = @walked(outing)
+    if outing.is_left_out(period) {
+      if cells.size < outing.steps and outing.age <= days {
+        problems.add("line {at + 1} left out, with {outing.steps - cells.size} m ")
+        problems.add("unplaced: {@ahead(outing).1}\n")
+      }
+
+      continue
+    }
+
     shares = @shares(outing)
     for top in reverse shares.keys().filter(top => top > 0) {
       metres = cells.filter(cell => cell.top == top).map(cell => cell.metre).sorted()

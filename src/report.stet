@@ -4,9 +4,9 @@ import unicode
 import ./findings { Findings }
 import ./network { Network, StretchId }
 import ./overdue { Gap }
-import ./placement { Bank, Snag }
+import ./placement { Bank, Snag, place }
 import ./rivers { River, Spot }
-import ./routes { Stop }
+import ./routes { Stop, length_of }
 import ./sheet
 import ./shorthand { Entry, Line }
 import ./survey { Litter, Survey, Walk }
@@ -198,6 +198,17 @@ fn problem_rows(network: Network, lines: [Line], survey: Survey) -> List<List<Te
 pub fn Report.of(network: Network, lines: [Line], settings: Settings) -> Report {
   claim result.is_complete
     == is_all_counted(lines, Survey.of(network, lines, settings.today, settings.since))
+
+  // Any walk of the last `days` days can take bank off the overdue list, so none is passed over
+  // with some of its distance unplaced, whatever the period.
+  claim if result.is_complete {
+    every line in lines {
+      if line.reading is :entry(entry)
+          and time.days_between(entry.date, settings.today) <= settings.days {
+        length_of(place(network, entry, settings.today).pieces) == entry.metres
+      }
+    }
+  }
 
   // The findings are for the whole log, and for the dates and limit that were asked for.
   claim before Findings.of(map, log, today, since, days) {
