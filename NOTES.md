@@ -1,7 +1,7 @@
 # Notes
 
 ## Open questions
-- Should a walk that `--since` leaves out still count as a visit? For now it does, so "Overdue", "Never visited" and the sheet are the same with the option as without. The ticket says that such a walk adds no cover, and none of its cases settles this. But dropping it from "Overdue" would send volunteers to bank that was cleared just before the period, against rule 5, and dropping it from "Never visited" would make that title untrue. If a list of the bank that was missed in the period is wanted, it could have a title of its own.
+None.
 
 ## Rules that must always hold
 1. The same bank lands on the same stretches and side, whichever way it was walked and whichever landmark its start was measured from.
@@ -13,6 +13,7 @@
 7. A report is only made from a map with the stated number of mouths, and with every stretch that was written in it.
 8. Each share of a walk is less than a hundredth of a bag from its part of the distance, whichever way it was walked.
 9. Either line of a pair on the sheet, filled in, is placed in full, on exactly its row's length of bank.
+10. If a report exits with 0, every walk of the last `--days` days was placed in full, with `--since` or without.
 
 ## Other rules
 - Two identical lines are two walks, and the bags of both count.
@@ -31,7 +32,7 @@
 - Hundredths left over from sharing a walk's bags go to the largest remainders. A tie goes to the lowest stretch, and to the unplaced distance last.
 - The `bags` columns always show two decimals. The summary and "Needs attention" show two only where the figure isn't whole, and only exactly one is `1 bag`.
 - Overdue means 90 days without a visit, unless `--days` says otherwise. A visit exactly `--days` ago is still recent. A walk with no bags is a visit.
-- A walk that `--since` leaves out is a visit as far as it can be placed. It never needs attention, and all its bags are left out, even if it's cut short or can't be placed.
+- A walk that `--since` leaves out is a visit as far as it can be placed. There's no separate list of the bank that was missed in a period.
 - Without `--today`, `--since` may be no later than the machine's date. That's checked after the map, and before the log is read.
 - A length of bank runs on past landmarks and forks while the river keeps its name, and ends where the name does. So a map is refused if two branches of a fork both have the name of the river below.
 - Equal lengths are listed from the rivers nearest a mouth, counting stretches, then left bank first, then lowest first. Rivers that are equally near go by the order of the map's rows, compared from the mouth up.

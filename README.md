@@ -80,9 +80,13 @@ Otter Brook  spring      otter-pool    900 m           0 m            0 m   0.00
 Otter Brook  otter-pool  fork          600 m         400 m            0 m   2.00
 ```
 
-A walk on the date itself is in, and the date can't be after the report's. A walk that's left out adds no bags and no cover, isn't listed by `--walks`, and doesn't need attention. An unreadable line still does, whatever its date, and so does a walk dated after the report.
+A walk on the date itself is in, and the date can't be after the report's. A walk that's left out adds no bags and no cover, and isn't listed by `--walks`. An unreadable line needs attention whatever its date, and so does a walk dated after the report.
 
-A walk that's left out is still a visit, so "Overdue", "Never visited" and the sheet are the same as without `--since`. To see the mistakes in earlier walks that might affect those, run the report without it.
+An earlier walk is still a visit, so "Overdue", "Never visited" and the sheet are the same as without `--since`. A walk that's left out therefore needs attention if it isn't placed in full, unless it's more than `--days` days old. All its bags stay left out:
+
+    line 1  left out, with 394,100 m unplaced: the map ends at quay
+
+An older mistake can still affect "Never visited", with no warning. To see those, run the report without `--since`.
 
 ## The log
     DATE START up|down DISTANCE L|R BAGS [via LANDMARK...] [# note]
@@ -155,7 +159,7 @@ Before and after a report:
 - **A report is only made from a map with as many mouths as `--mouths` says.**
 - **A map only loads if no cell has a line break, and no landmark's name has a control character.**
 - **A report is only made if both readers found the same entries on the same lines.** It's made from just those lines.
-- **If a report exits with 0, every line was readable, and every walk that isn't left out was placed in full.** With `--since`, 0 says nothing about whether the earlier walks could be placed, though they still affect "Overdue", "Never visited" and the sheet. From `compare`, 0 only means that the readers agree, even on lines that neither can read.
+- **If a report exits with 0, every line was readable, and every walk of the last `--days` days was placed in full,** with `--since` or without. So was every older walk that isn't left out. 0 says nothing about the older ones that are, though they still affect "Never visited". From `compare`, 0 only means that the readers agree, even on lines that neither can read.
 
 Apart from those checks on the files, the proofs start from the stretches and entries that were read, and stop at the numbers and lists that the report is written from. They don't show that the program always gets as far as a report: indexes and sums are checked as it runs, and a failed check would stop it.
 

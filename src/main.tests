@@ -1118,7 +1118,7 @@ test "a walk on the day of --since is in, and --walks doesn't list one from the 
   })
 }
 
-test "a walk that's left out doesn't need attention" with scenarios {
+test "an old walk that's left out doesn't need attention" with scenarios {
   log = """
     2025-04-12 mil up 1km L 700
     2025-06-01 fork up 500m L 534

@@ -3,7 +3,7 @@ import time
 import unicode
 import ./findings { Findings }
 import ./network { Network, StretchId }
-import ./overdue { Gap }
+import ./overdue { Gap, is_recent }
 import ./placement { Bank, Snag, place }
 import ./rivers { River, Spot }
 import ./routes { Stop, length_of }
@@ -155,15 +155,30 @@ fn describe_snag(network: Network, walk: Walk, snag: Snag) -> Text {
   }
 }
 
-// Every line was read, and every walk in the period was placed in full.
-spec fn is_all_counted(lines: [Line], survey: Survey) -> Bool {
+fn unplaced_metres(walk: Walk) -> Int {
+  walk.entry.metres - walk.placement.pieces.sum(piece => piece.span.metres())
+}
+
+spec fn is_placed_or_old(walk: Walk, settings: Settings) -> Bool {
+  walk.placement.snag is none or time.days_between(walk.entry.date, settings.today) > settings.days
+}
+
+// Every line was read, and every walk was placed in full, unless it's both left out and too old to
+// affect what's overdue.
+spec fn is_all_counted(lines: [Line], survey: Survey, settings: Settings) -> Bool {
   lines.all(line => line.reading is :entry(_))
     and survey.walks.all(walk => walk.placement.snag is none)
+    and survey.left_out.all(walk => is_placed_or_old(walk, settings))
 }
 
 // Returns a row for each line of the log that needs attention.
-fn problem_rows(network: Network, lines: [Line], survey: Survey) -> List<List<Text>> {
-  claim result.is_empty() == is_all_counted(lines, survey)
+fn problem_rows(
+  network: Network,
+  lines: [Line],
+  survey: Survey,
+  settings: Settings,
+) -> List<List<Text>> {
+  claim result.is_empty() == is_all_counted(lines, survey, settings)
 
   var found = List<(Int, Text)>()
   for at, line in lines {
@@ -180,15 +195,23 @@ fn problem_rows(network: Network, lines: [Line], survey: Survey) -> List<List<Te
       == (was_all_read and survey.walks[..at].all(done => done.placement.snag is none))
 
     snag = walk.placement.snag else continue
-    missing = walk.entry.metres - walk.placement.pieces.sum(piece => piece.span.metres())
+    missing = metres(unplaced_metres(walk))
     unplaced = walk.shares.unplaced
     bags = if unplaced == 1 { "1 bag" } else { "{bags_in_sentence(unplaced)} bags" }
-    found.push(
-      (
-        walk.line_number,
-        "{metres(missing)} and {bags} unplaced: {describe_snag(network, walk, snag)}",
-      )
-    )
+    reason = describe_snag(network, walk, snag)
+    found.push((walk.line_number, "{missing} and {bags} unplaced: {reason}"))
+  }
+
+  spec was_period_placed = found.is_empty()
+  for at, walk in survey.left_out {
+    invariant found.is_empty()
+      == (was_period_placed and survey.left_out[..at].all(done => is_placed_or_old(done, settings)))
+
+    snag = walk.placement.snag else continue
+    if not is_recent(walk.entry.date, settings.today, settings.days) { continue }
+    missing = metres(unplaced_metres(walk))
+    reason = describe_snag(network, walk, snag)
+    found.push((walk.line_number, "left out, with {missing} unplaced: {reason}"))
   }
 
   found.sort_by(((number, _)) => number)
@@ -197,7 +220,7 @@ fn problem_rows(network: Network, lines: [Line], survey: Survey) -> List<List<Te
 
 pub fn Report.of(network: Network, lines: [Line], settings: Settings) -> Report {
   claim result.is_complete
-    == is_all_counted(lines, Survey.of(network, lines, settings.today, settings.since))
+    == is_all_counted(lines, Survey.of(network, lines, settings.today, settings.since), settings)
 
   // Any walk of the last `days` days can take bank off the overdue list, so none is passed over
   // with some of its distance unplaced, whatever the period.
@@ -234,7 +257,7 @@ pub fn Report.of(network: Network, lines: [Line], settings: Settings) -> Report 
 
   if settings.lists_walks { sections.push(walk_table(network, survey)) }
 
-  to_fix = problem_rows(network, lines, survey)
+  to_fix = problem_rows(network, lines, survey, settings)
   if not to_fix.is_empty() {
     sections.push("Needs attention\n" + unicode.format_table(to_fix, []))
   }

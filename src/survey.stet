@@ -52,6 +52,10 @@ spec fn Walk.made(self, visit: Visit, stretch: Int) -> Bool {
   }
 }
 
+spec fn Walk.is_whole_unless_snagged(self) -> Bool {
+  @placement.snag is not none or length_of(@placement.pieces) == @entry.metres
+}
+
 spec fn Walk.bags_on(self, stretch: Int) -> Litter {
   share_of(stretch, @placement.pieces, @shares.placed)
 }
@@ -158,6 +162,12 @@ fn Survey.add(edit self, take walk: Walk) {
 
 pub spec fn Walk.line(self) -> Line { Line { number: @line_number, reading: :entry(@entry) } }
 
+spec fn Survey.has_walk_for(self, line: Line) -> Bool {
+  if line.reading is :entry(entry) {
+    any walk in @all_walks() { walk.entry == entry }
+  }
+}
+
 spec fn bags_on(line: Line) -> Litter {
   if line.reading is :entry(entry) { Litter(entry.bags) } else { 0 }
 }
@@ -198,8 +208,10 @@ pub fn Survey.of(
     == lines.filter(line => line.reading is :entry(entry) and not is_before(entry.date, since))
   claim result.left_out.map(walk => walk.line())
     == lines.filter(line => line.reading is :entry(entry) and is_before(entry.date, since))
+  claim every line in lines { result.has_walk_for(line) }
   claim every walk in result.all_walks() {
     walk.placement == place(network, walk.entry, today)
+      and walk.is_whole_unless_snagged()
       and is_shared_by_distance(walk.entry, walk.placement.pieces, walk.shares)
   }
 
@@ -212,8 +224,10 @@ pub fn Survey.of(
     )
     invariant survey.left_out.map(walk => walk.line())
       == lines[..at].filter(done => done.reading is :entry(entry) and is_before(entry.date, since))
+    invariant every done in lines[..at] { survey.has_walk_for(done) }
     invariant every walk in survey.all_walks() {
       walk.placement == place(network, walk.entry, today)
+        and walk.is_whole_unless_snagged()
         and is_shared_by_distance(walk.entry, walk.placement.pieces, walk.shares)
     }
 
