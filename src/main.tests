@@ -329,6 +329,15 @@ const demo_map = """
 
   """
 
+const demo_log = """
+  # date     start  way  distance  bank  bags
+  2026-08-15 weir   down 1.4km     L     6
+  2026-12-05 quay   up   2km       L     9
+  2026-12-12 fork   down 2km       R     4   # the same bank, from the other end
+  2027-01-03 mill   up   1.2km     R     6   via otter-pool
+  2027-01-04 mill   up   1km       L     5   # which branch?
+  """
+
 test "a misspelt landmark doesn't remove a fork" with scenarios {
   with_log("2027-01-04 mill up 1km L 5\n", () => {
     write_file("river.csv", demo_map.replace("otter-pool,fork", "otter-pool,frok"))
@@ -841,15 +850,7 @@ test "both readers tell a measured start by its third word" with scenarios {
 }
 
 test "--sheet gives a pair of lines for each overdue row, and keeps the exit code" with scenarios {
-  log = """
-    # date     start  way  distance  bank  bags
-    2026-08-15 weir   down 1.4km     L     6
-    2026-12-05 quay   up   2km       L     9
-    2026-12-12 fork   down 2km       R     4   # the same bank, from the other end
-    2027-01-03 mill   up   1.2km     R     6   via otter-pool
-    2027-01-04 mill   up   1km       L     5   # which branch?
-    """
-  with_log(log, () => {
+  with_log(demo_log, () => {
     write_file("map", demo_map)
     expect run_command("report map log --today 2027-01-09 --top 5 --sheet") == CommandResult {
       exit_code: 1,
@@ -1266,10 +1267,10 @@ test "an unreadable line, or a walk after the report, needs attention whatever t
         exit_code: 1,
         stdout: """
           Cleanups from 2027-01-09 to 2027-01-09
-          Walks: 2
-          Bags: 5, with 3 unplaced
+          Walks: 1
+          Bags: 2, with 0 unplaced
           Bank covered: 700 m of 14,800 m
-          Left out: 0 walks and 0 bags
+          Left out: 1 walk and 3 bags
 
           Bags per stretch (left and right are looking downstream)
           river        from        to           length  left covered  right covered  bags
@@ -1290,7 +1291,52 @@ test "an unreadable line, or a walk after the report, needs attention whatever t
 
           Needs attention
           line 1  unreadable, so no bags are counted: expected L or R
-          line 3  1,000 m and 3 bags unplaced: 2027-01-10 is after the report's date
+          line 3  left out, with 1,000 m unplaced: 2027-01-10 is after the report's date
+
+          """,
+      }
+  })
+}
+
+test "a past season's totals leave out the walks after it" with scenarios {
+  with_log(demo_log, () => {
+    write_file("map", demo_map)
+    expect run_command("report map log --today 2026-08-31 --since 2026-06-01 --top 1 --walks")
+      == CommandResult {
+        exit_code: 1,
+        stdout: """
+          Cleanups from 2026-06-01 to 2026-08-31
+          Walks: 1
+          Bags: 6, with 0 unplaced
+          Bank covered: 1,400 m of 14,800 m
+          Left out: 4 walks and 24 bags
+
+          Bags per stretch (left and right are looking downstream)
+          river        from        to           length  left covered  right covered  bags
+          Alder        source      weir        2,500 m           0 m            0 m  0.00
+          Alder        weir        fork        1,400 m       1,400 m            0 m  6.00
+          Alder        fork        mill          800 m           0 m            0 m  0.00
+          Alder        mill        quay        1,200 m           0 m            0 m  0.00
+          Otter Brook  spring      otter-pool    900 m           0 m            0 m  0.00
+          Otter Brook  otter-pool  fork          600 m           0 m            0 m  0.00
+
+          Overdue after 90 days: 13,400 m, longest 1 of 5
+           length  river  bank   from    to
+          5,900 m  Alder  right  source  quay
+
+          Never visited: 13,400 m, longest 1 of 5
+           length  river  bank   from    to
+          5,900 m  Alder  right  source  quay
+
+          Where each walk was placed
+          line  river  bank  from  to    bags
+             2  Alder  left  weir  fork  6.00
+
+          Needs attention
+          line 3  left out, with 2,000 m unplaced: 2026-12-05 is after the report's date
+          line 4  left out, with 2,000 m unplaced: 2026-12-12 is after the report's date
+          line 5  left out, with 1,200 m unplaced: 2027-01-03 is after the report's date
+          line 6  left out, with 1,000 m unplaced: 2027-01-04 is after the report's date
 
           """,
       }
