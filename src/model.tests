@@ -41,7 +41,9 @@ pub fn days_ago(age: Int) -> time.Date { today.plus_days(-age) else panic("that'
 fn Outing.date(self) -> time.Date { days_ago(@age) }
 
 // `period` is how many days ago `--since` is.
-fn Outing.is_left_out(self, period: Int?) -> Bool { period is some(oldest) and @age > oldest }
+fn Outing.is_left_out(self, period: Int?) -> Bool {
+  period is some(oldest) and not (0 <= @age <= oldest)
+}
 
 fn Outing.heading(self) -> Str {
   if @is_up { "up" } else { "down" }
@@ -424,10 +426,10 @@ pub fn World.report(
   outings = ever.filter(outing => not outing.is_left_out(period))
   var dates = "up to {today}", left_out = ""
   if period is some(oldest) {
-    earlier = ever.filter(outing => outing.is_left_out(period))
+    outside = ever.filter(outing => outing.is_left_out(period))
     dates = "from {days_ago(oldest)} to {today}"
-    left_out = "Left out: {counted(earlier.size, "walk")} and "
-      + "{counted(earlier.sum(outing => Int(outing.bags)), "bag")}\n"
+    left_out = "Left out: {counted(outside.size, "walk")} and "
+      + "{counted(outside.sum(outing => Int(outing.bags)), "bag")}\n"
   }
 
   bags = outings.sum(outing => Int(outing.bags))

@@ -200,6 +200,12 @@ pub fn Survey.of(
   // Every bag counts exactly once: on a stretch, as unplaced, or as left out.
   claim result.bags() == lines.sum(line => bags_on(line))
 
+  // A season's figures have no walk from outside the dates in its title, and miss none inside them.
+  claim if since is some(first) {
+    every walk in result.walks { first <= walk.entry.date <= today }
+      and every walk in result.left_out { walk.entry.date < first or walk.entry.date > today }
+  }
+
   // There's a walk for each readable line, placed on this map. It's left out just if it's dated
   // before `since`.
   claim result.since == since
