@@ -14,6 +14,7 @@ None.
 8. Each share of a walk is less than a hundredth of a bag from its part of the distance, whichever way it was walked.
 9. Either line of a pair on the sheet, filled in, is placed in full, on exactly its row's length of bank.
 10. If a report exits with 0, every walk of the last `--days` days was placed in full, with `--since` or without.
+11. With `--since`, `Walks` and `Bags` count just the walks from that date to the report's.
 
 ## Other rules
 - Two identical lines are two walks, and the bags of both count.
@@ -22,7 +23,7 @@ None.
 - A distance, walked or measured, is at least a metre. It, a stretch's length and a count of bags each have at most nine digits.
 - Readers that disagree give no report. The lines that they differ on are listed.
 - A line that neither reader can read is listed, and its bags aren't in any total. `compare` counts it as agreement.
-- A walk isn't placed at all if it's dated after the report, names a landmark that isn't on the map, has a start that can't be found, or has a `via` off its way. Its bags are unplaced, and it needs attention. That holds when `--today` looks back, too.
+- A walk isn't placed at all if it's dated after the report, names a landmark that isn't on the map, has a start that can't be found, or has a `via` off its way. Unless `--since` leaves it out, its bags are unplaced, and it needs attention. That holds when `--today` looks back, too.
 - With a measured start, the reason given is the first of those four. From a landmark, it's the date, then the start, and then the first `via` that's either unknown or off the way.
 - A `via` is on the way if it's the start, ahead of it, or on the way measured, ends included. If measuring went up a branch of a fork, it may also be upstream of the start. A refusal names the start as the line does, but in metres: `weir isn't downstream of 1,300 m above quay`.
 - The landmark that a start is measured from isn't evidence, unless `via` names it too. A start measured down onto a branch needs no evidence for it, and one exactly at a fork is on no branch.

@@ -49,7 +49,7 @@ The log doesn't say where each bag was filled, so a walk's bags are shared by di
 | Option | Meaning |
 |-|-|
 | `--today DATE` | Report as of this date, and not the machine's. |
-| `--since DATE` | Leave out the walks before this date. |
+| `--since DATE` | Leave out the walks before this date, and those after the report's. |
 | `--days N` | A bank is overdue after N days without a visit (90). |
 | `--top N` | List the N longest lengths (10). |
 | `--mouths N` | The map has N separate river systems (1). |
@@ -80,7 +80,7 @@ Otter Brook  spring      otter-pool    900 m           0 m            0 m   0.00
 Otter Brook  otter-pool  fork          600 m         400 m            0 m   2.00
 ```
 
-A walk on the date itself is in, and the date can't be after the report's. A walk that's left out adds no bags and no cover, and isn't listed by `--walks`. An unreadable line needs attention whatever its date, and so does a walk dated after the report.
+The period runs from that date to the report's, and can't start after it ends. A walk on either date is in, and any walk outside them is left out, so `--since 2026-06-01 --today 2026-08-31` gives just that summer's. A walk that's left out adds no bags and no cover, and isn't listed by `--walks`. An unreadable line needs attention whatever its date. So does a walk dated after the report, since its year may be mistyped, and it isn't a visit.
 
 An earlier walk is still a visit, so "Overdue", "Never visited" and the sheet are the same as without `--since`. A walk that's left out therefore needs attention if it isn't placed in full, unless it's more than `--days` days old. All its bags stay left out:
 
@@ -148,7 +148,7 @@ Counting:
 - **Every bag on a readable line counts once:** on a stretch, as unplaced, or as left out by `--since`.
 - **A walk's bags are shared by distance.** Each share is less than a hundredth of a bag from the exact proportion. A stretch gets just its shares of the walks that aren't left out. Which share gets an odd hundredth is only tested.
 - **Overlaps count once.** The distance covered on a stretch's bank is the number of its metres that any walk was placed on, apart from walks that are left out.
-- **A walk is left out just if it's dated before `--since`.** That date is never after the report's.
+- **A walk is left out just if it's dated before `--since`, or with that option, after the report.** `--since` is never after the report's date.
 
 Overdue bank:
 - **A metre of bank is overdue just if no walk was placed on it in the last `--days` days.** A walk exactly that long ago counts. The metre is never visited just if no walk was placed on it at all. Both count the walks that `--since` leaves out. This goes by where walks were placed, so a mistyped line can hide overdue bank, or leave cleared bank overdue.

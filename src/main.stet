@@ -23,7 +23,7 @@ type Count = Int where it >= 1
 
 data ReportOptions {
   today: time.Date?,  // report as of this date
-  since: time.Date?,  // leave out the walks before this date
+  since: time.Date?,  // count just the walks from this date to the report's
   days: Size = 90,    // a bank is overdue after N days without a visit
   top: Count = 10,    // list the N longest lengths
   mouths: Count = 1,  // the map has N separate river systems
@@ -108,7 +108,7 @@ fn run_report(map: cli.File, log: cli.File, options: ReportOptions) -> u8 {
   }
 
   // The period is the one that was asked for. It never starts after the report's date, where it
-  // would leave out a walk with a mistyped year.
+  // would leave out every walk.
   claim before Report.of(_, _, settings) {
     settings.since == options.since and if settings.since is some(since) { since <= settings.today }
   }

@@ -41,15 +41,15 @@ fn summary(network: Network, survey: Survey, today: time.Date) -> Text {
     }
   }
 
-  period = if survey.since is some(since) { "from {since} to" } else { "up to" }
+  dates = if survey.period is some(period) { "from {period.first} to" } else { "up to" }
   var text = """
-    Cleanups {period} {today}
+    Cleanups {dates} {today}
     Walks: {survey.walks.size.with_commas()}
     Bags: {bags_in_sentence(placed + unplaced)}, with {bags_in_sentence(unplaced)} unplaced
     Bank covered: {metres(covered)} of {metres(length)}
 
     """
-  if survey.since is not none {
+  if survey.period is not none {
     walks = survey.left_out.size.with_noun("walk", "walks")
     text.add("Left out: {walks} and {survey.bags_left_out().with_noun("bag", "bags")}\n")
   }

@@ -17,16 +17,18 @@ pub data Shares { placed: List<Litter>, unplaced: Litter }
 
 pub data Walk { line_number: Int, entry: Entry, placement: Placement, shares: Shares }
 
-// A walk that's left out adds no bags and no cover. But it's still a visit, or bank that was
-// cleared just before the period would be called overdue.
+pub data Period { first: time.Date, last: time.Date }
+
+// A walk outside the period is left out, and adds no bags and no cover. But an earlier one is still
+// a visit, or bank that was cleared just before the period would be called overdue.
 pub type Survey {
-  pub readonly since: time.Date?,
+  pub readonly period: Period?,       // With none, no walk is left out.
   pub readonly tallies: List<Tally>,  // One for each of the network's stretches.
   pub readonly walks: List<Walk> = [],
   pub readonly left_out: List<Walk> = [],
 }
-  claim every walk in @walks { not is_before(walk.entry.date, @since) }
-  claim every walk in @left_out { is_before(walk.entry.date, @since) }
+  claim every walk in @walks { not is_outside(walk.entry.date, @period) }
+  claim every walk in @left_out { is_outside(walk.entry.date, @period) }
 
   // A stretch's visits are exactly the parts of walks that were placed on it.
   claim every stretch, tally in @tallies {
@@ -38,13 +40,16 @@ pub type Survey {
   // Its bags are those that the period's walks give it.
   claim every stretch, tally in @tallies { tally.bags == @walks.sum(walk => walk.bags_on(stretch)) }
 
-spec fn is_before(date: time.Date, since: time.Date?) -> Bool {
-  since is some(first) and date < first
+spec fn is_outside(date: time.Date, period: Period?) -> Bool {
+  period is some(dates) and (date < dates.first or date > dates.last)
 }
 
 pub spec fn Survey.all_walks(self) -> [Walk] { @left_out + @walks }
 
-fn Survey.is_in_period(self, date: time.Date) -> Bool { date >= (@since else return true) }
+fn Survey.is_in_period(self, date: time.Date) -> Bool {
+  period = @period else return true
+  period.first <= date <= period.last
+}
 
 spec fn Walk.made(self, visit: Visit, stretch: Int) -> Bool {
   visit.bank == @placement.bank and visit.date == @entry.date and any piece in @placement.pieces {
@@ -118,8 +123,8 @@ fn Survey.add(edit self, take walk: Walk) {
   proved require walk.shares.placed.size == walk.placement.pieces.size
   proved require walk.shares.placed.sum() + walk.shares.unplaced == Litter(walk.entry.bags)
   claim @bags() == (old self).bags() + Litter((old walk).entry.bags)
-  claim @since == old @since and @tallies.size == (old @tallies).size
-  claim if is_before((old walk).entry.date, @since) {
+  claim @period == old @period and @tallies.size == (old @tallies).size
+  claim if is_outside((old walk).entry.date, @period) {
     @walks == old @walks and @left_out == (old @left_out) + [old walk]
   } else {
     @walks == (old @walks) + [old walk] and @left_out == old @left_out
@@ -207,13 +212,14 @@ pub fn Survey.of(
   }
 
   // There's a walk for each readable line, placed on this map. It's left out just if it's dated
-  // before `since`.
-  claim result.since == since
+  // outside the period.
+  claim result.period == since.map(first => Period { first, last: today })
   claim result.tallies.size == network.stretches.size and result.is_on_map(network)
-  claim result.walks.map(walk => walk.line())
-    == lines.filter(line => line.reading is :entry(entry) and not is_before(entry.date, since))
+  claim result.walks.map(walk => walk.line()) == lines.filter(
+    line => line.reading is :entry(entry) and not is_outside(entry.date, result.period)
+  )
   claim result.left_out.map(walk => walk.line())
-    == lines.filter(line => line.reading is :entry(entry) and is_before(entry.date, since))
+    == lines.filter(line => line.reading is :entry(entry) and is_outside(entry.date, result.period))
   claim every line in lines { result.has_walk_for(line) }
   claim every walk in result.all_walks() {
     walk.placement == place(network, walk.entry, today)
@@ -221,15 +227,17 @@ pub fn Survey.of(
       and is_shared_by_distance(walk.entry, walk.placement.pieces, walk.shares)
   }
 
-  var survey = Survey { since, tallies: List.filled(network.stretches.size, Tally {}) }
+  period = since.map(first => Period { first, last: today })
+  var survey = Survey { period, tallies: List.filled(network.stretches.size, Tally {}) }
   for at, line in lines {
-    invariant survey.since == since and survey.bags() == lines[..at].sum(done => bags_on(done))
+    invariant survey.period == period and survey.bags() == lines[..at].sum(done => bags_on(done))
     invariant survey.tallies.size == network.stretches.size and survey.is_on_map(network)
     invariant survey.walks.map(walk => walk.line()) == lines[..at].filter(
-      done => done.reading is :entry(entry) and not is_before(entry.date, since)
+      done => done.reading is :entry(entry) and not is_outside(entry.date, period)
     )
-    invariant survey.left_out.map(walk => walk.line())
-      == lines[..at].filter(done => done.reading is :entry(entry) and is_before(entry.date, since))
+    invariant survey.left_out.map(walk => walk.line()) == lines[..at].filter(
+      done => done.reading is :entry(entry) and is_outside(entry.date, period)
+    )
     invariant every done in lines[..at] { survey.has_walk_for(done) }
     invariant every walk in survey.all_walks() {
       walk.placement == place(network, walk.entry, today)
@@ -297,7 +305,7 @@ pub fn Survey.covered_metres(self, network: Network, stretch: StretchId, bank: B
     spans.covers(walked, metre)
       == any walk in @walks { walk.placement.covers(stretch, bank, metre) }
   } by {
-    tally_matches_walks(self, stretch, bank, metre, date => not is_before(date, @since))
+    tally_matches_walks(self, stretch, bank, metre, date => not is_outside(date, @period))
   }
 
   spans.covered_metres(walked, network.stretches[stretch].metres)
