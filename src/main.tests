@@ -1435,6 +1435,91 @@ test "bank that was cleared before the period is neither overdue nor never visit
   })
 }
 
+test "a difference that can't be seen doesn't split a river" with scenarios {
+  map = """
+    river,from,to,metres
+    Al\u{ad}der,source,weir,2500
+    Alder\u{a0}\u{200b},weir,fork,1400
+    Alder,fork,mill,800
+    Alder,mill,quay,1200
+    Otter\u{a0}Brook\u{200e},spring,otter-pool,900
+    Otter Brook,otter-pool,fork,600
+    """
+  with_log(demo_log, () => {
+    write_file("map", map)
+    expect run_command("report map log --today 2027-01-09 --top 3") == CommandResult {
+      exit_code: 1,
+      stdout: """
+        Cleanups up to 2027-01-09
+        Walks: 5
+        Bags: 30, with 1 unplaced
+        Bank covered: 4,600 m of 14,800 m
+
+        Bags per stretch (left and right are looking downstream)
+        river        from        to           length  left covered  right covered   bags
+        Alder        source      weir        2,500 m           0 m            0 m   0.00
+        Alder        weir        fork        1,400 m       1,400 m            0 m   6.00
+        Alder        fork        mill          800 m         800 m          800 m  13.20
+        Alder        mill        quay        1,200 m           0 m        1,200 m   7.80
+        Otter Brook  spring      otter-pool    900 m           0 m            0 m   0.00
+        Otter Brook  otter-pool  fork          600 m         400 m            0 m   2.00
+
+        Overdue after 90 days: 11,600 m, longest 3 of 5
+         length  river        bank   from    to
+        3,900 m  Alder        left   source  fork
+        3,900 m  Alder        right  source  fork
+        1,500 m  Otter Brook  right  spring  fork
+
+        Never visited: 10,200 m, longest 3 of 5
+         length  river        bank   from    to
+        3,900 m  Alder        right  source  fork
+        2,500 m  Alder        left   source  weir
+        1,500 m  Otter Brook  right  spring  fork
+
+        Needs attention
+        line 6  200 m and 1 bag unplaced: no landmark says which branch was taken at fork
+
+        """,
+    }
+  })
+}
+
+test "a difference that can't be seen doesn't lose a landmark, in the map or the log"
+    with scenarios {
+  map = """
+    river,from,to,metres
+    Otter  Brook,spring,otter-pool\u{200b},900
+    Otter Brook,otter-pool,fork,600
+    """
+  with_log("2027-01-04 \u{200e}fork\u{a0} up 1km L 5 via sp\u{ad}ring", () => {
+    write_file("map", map)
+    expect run_command("report map log --today 2027-01-09 --top 2") == CommandResult {
+      stdout: """
+        Cleanups up to 2027-01-09
+        Walks: 1
+        Bags: 5, with 0 unplaced
+        Bank covered: 1,000 m of 3,000 m
+
+        Bags per stretch (left and right are looking downstream)
+        river        from        to          length  left covered  right covered  bags
+        Otter Brook  spring      otter-pool   900 m           0 m          400 m  2.00
+        Otter Brook  otter-pool  fork         600 m           0 m          600 m  3.00
+
+        Overdue after 90 days: 2,000 m, longest 2 of 2
+         length  river        bank   from    to
+        1,500 m  Otter Brook  left   spring  fork
+          500 m  Otter Brook  right  spring  400 m above otter-pool
+
+        Never visited: 2,000 m, longest 2 of 2
+         length  river        bank   from    to
+        1,500 m  Otter Brook  left   spring  fork
+          500 m  Otter Brook  right  spring  400 m above otter-pool
+
+        """,
+    }
+  })
+}
+
 type Figure = Decimal(2)
 type Repeats = Int where 1 <= it <= 20
 
