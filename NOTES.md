@@ -15,6 +15,7 @@ None.
 9. Either line of a pair on the sheet, filled in, is placed in full, on exactly its row's length of bank.
 10. If a report exits with 0, every walk of the last `--days` days was placed in full, with `--since` or without.
 11. With `--since`, `Walks` and `Bags` count just the walks from that date to the report's.
+12. Spelling a name in another way that README.md calls the same changes no figure in the report.
 
 ## Other rules
 - Two identical lines are two walks, and the bags of both count.

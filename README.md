@@ -135,6 +135,14 @@ A map has exactly one mouth: a landmark that stretches flow to and none flows fr
 
 Other columns are ignored. No cell may have a line break, not even a heading or a cell of those columns, because two stray quotes, such as ditto marks, make one cell of all the rows between them. This refuses a spreadsheet's wrapped notes too, so put each note on one line.
 
+## Names
+Two names of a river or a landmark, in the map or the log, are the same if they differ only in:
+- case, or whether an accented letter was typed as one character or two
+- characters that can't be seen, such as a soft hyphen or U+200E (Unicode's default ignorable characters)
+- white space at either end, or the kind or amount of it between words, such as a no-break space
+
+Accents matter, so `kopru` isn't `köprü`.
+
 ## What's proved, and what's tested
 These rules are proved for every map and log.
 
@@ -166,7 +174,7 @@ Apart from those checks on the files, the proofs start from the stretches and en
 Only tested:
 - that both readers read the log correctly, and that the Python module stores a walk, also on a full disk
 - that each row of the map becomes a stretch, also with generated rows and stray quotes
-- finding a landmark by its name, and telling whether two river names are the same
+- finding a landmark by its name, and telling whether two river names are the same, also with generated spellings
 - that a good map and log get a report, and each refusal's message, order and exit code
 - reading the options and their defaults, and finding today's date in the machine's time zone
 - the printed report: its totals and figures, cutting each list to `--top` rows, naming where a length begins and ends, and which rows `--walks` and the sheet show

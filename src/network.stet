@@ -1,7 +1,7 @@
 // A branching river: landmarks, joined by stretches. Water leaves a landmark by at most one
 // stretch, so there's one way down from anywhere, and a choice going up wherever several stretches
 // arrive.
-import unicode
+import ./names { name_key }
 import ./shorthand { Distance }
 
 pub type LandmarkId = index of Network.landmarks
@@ -69,7 +69,7 @@ pub fn Network.new() -> Network { Network {} }
 pub fn Network.add_mouth(edit self, name: Str) -> LandmarkId {
   @landmarks.push(Landmark { name })
   id = LandmarkId.at(@landmarks, @landmarks.size - 1)
-  @by_name[unicode.name_key(name)] = id
+  @by_name[name_key(name)] = id
   id
 }
 
@@ -108,7 +108,7 @@ pub fn Network.add_above(
   top
 }
 
-pub fn Network.find(self, name: Str) -> LandmarkId? { @by_name.get(unicode.name_key(name)) }
+pub fn Network.find(self, name: Str) -> LandmarkId? { @by_name.get(name_key(name)) }
 
 // Whether the water at `from` is at `to`, or will pass it.
 pub spec fn flows_to(network: Network, from: LandmarkId, to: LandmarkId) -> Bool {
@@ -191,7 +191,7 @@ proof fn shortcut_flows(network: Network, from: LandmarkId) {
 }
 
 pub fn Stretch.is_same_river(self, other: Stretch) -> Bool {
-  unicode.name_key(@river) == unicode.name_key(other.river)
+  name_key(@river) == name_key(other.river)
 }
 
 // Whether `upper` flows straight into `lower`, under the same name.

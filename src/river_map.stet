@@ -3,7 +3,7 @@
 //     river,from,to,metres
 //     Alder,mill,quay,1200
 import csv
-import unicode { name_key }
+import ./names { name_key }
 import ./network { LandmarkId, Network, has_one_main_branch, mouth_count }
 import ./shorthand { Distance }
 
