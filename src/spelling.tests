@@ -62,8 +62,9 @@ fn Speller.gap(edit self, spaces: [Char], at_least: Int) -> Text {
 
 fn Speller.letter(edit self, letter: Char) -> Text {
   cased = if @rng.below(2) == 0 { unicode.upper("{letter}") } else { unicode.lower("{letter}") }
+  typed = if letter is 'i' { "{@pick(['I', 'İ', 'ı', 'i'])}" } else { cased }
   var text = ""
-  for char in (if @rng.below(2) == 0 { unicode.nfd(cased) } else { cased }).chars {
+  for char in (if @rng.below(2) == 0 { unicode.nfd(typed) } else { typed }).chars {
     text.add("{char}{@invisible()}")
   }
 
