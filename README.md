@@ -140,8 +140,9 @@ Two names of a river or a landmark, in the map or the log, are the same if they 
 - case, or whether an accented letter was typed as one character or two
 - characters that can't be seen, such as a soft hyphen or U+200E (Unicode's default ignorable characters)
 - white space at either end, or the kind or amount of it between words, such as a no-break space
+- which of `I`, `İ`, `ı` and `i` they have, since those are all one letter
 
-Accents matter, so `kopru` isn't `köprü`.
+So `Kızılırmak` is `KIZILIRMAK`, but `kır` and `kir` are the same name too, and can't be two landmarks on one map. Other accents matter, so `kopru` isn't `köprü`.
 
 ## What's proved, and what's tested
 These rules are proved for every map and log.
