@@ -1563,6 +1563,57 @@ test "case doesn't matter in a Turkish name, but other accents do" with scenario
   })
 }
 
+test "a thousands comma doesn't make a stretch 1 m long" with scenarios {
+  with_log("2027-01-04 quay up 500m L 4", () => {
+    write_file(
+      "map",
+      "river,from,to,metres,notes\nAlder,fork,mill,800,steep\nAlder,mill,quay,1,200\n",
+    )
+    expect run_command("report map log --today 2027-01-09 --top 1") == CommandResult {
+      exit_code: 2,
+      stderr: "riverbank: map: metres: can't have a thousands comma "
+        + "(if it hasn't one, put this column last), on line 3\n",
+    }
+  })
+}
+
+test "other numbers can follow a stretch's length" with scenarios {
+  map = """
+    river,from,to,metres,height
+    Alder,source,weir,40,1200
+    Alder,weir,fork,800,120
+    Alder,fork,mill,60,95
+    Alder,mill,quay,1,low
+    """
+  with_log("2027-01-04 source down 900m L 9", () => {
+    write_file("map", map)
+    expect run_command("report map log --today 2027-01-09 --top 1") == CommandResult {
+      stdout: """
+        Cleanups up to 2027-01-09
+        Walks: 1
+        Bags: 9, with 0 unplaced
+        Bank covered: 900 m of 1,802 m
+
+        Bags per stretch (left and right are looking downstream)
+        river  from    to    length  left covered  right covered  bags
+        Alder  source  weir    40 m          40 m            0 m  0.40
+        Alder  weir    fork   800 m         800 m            0 m  8.00
+        Alder  fork    mill    60 m          60 m            0 m  0.60
+        Alder  mill    quay     1 m           0 m            0 m  0.00
+
+        Overdue after 90 days: 902 m, longest 1 of 2
+        length  river  bank   from    to
+         901 m  Alder  right  source  quay
+
+        Never visited: 902 m, longest 1 of 2
+        length  river  bank   from    to
+         901 m  Alder  right  source  quay
+
+        """,
+    }
+  })
+}
+
 type Figure = Decimal(2)
 type Repeats = Int where 1 <= it <= 20
 
