@@ -129,6 +129,32 @@ test "a map's other refusals come before the count of its mouths" {
   expect read_rows(rows, mouths: 9) fails error and error is not :wrong_mouths(_, _)
 }
 
+// From 100 km up, a length with a comma can't be told from a shorter one with a number after it.
+type Length = Int where 1 <= it <= 99_999
+
+test "a length that's written as the report prints it is read whole, or its map is refused" (
+  length: Length,
+) {
+  var headings: List<Text> = ["river", "from", "to"], cells: List<Text> = ["A", "x", "y"]
+  at = each(0..=3)
+  headings.insert(at, "metres")
+  cells.insert(at, length.with_commas())
+
+  // The row may leave off the last columns.
+  notes = each(0..=2)
+  headings.append(List.filled_by(notes, n => "note {n}"))
+  written = each(0..=notes)
+  cells.append(List.filled(written, "steep"))
+
+  text = "{headings.join(",")}\n{cells.join(",")}".replace(",", each(",", " , "))
+  network = read(text, mouths: 1) catch _ {
+    expect length >= 1000 or written < notes
+    return
+  }
+
+  expect network.stretches.map(stretch => stretch.metres) == [length]
+}
+
 type Letter = Int where 0 <= it <= 5
 
 // A name, which may be written in either case.
