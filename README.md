@@ -135,6 +135,8 @@ A map has exactly one mouth: a landmark that stretches flow to and none flows fr
 
 Other columns are ignored. No cell may have a line break, not even a heading or a cell of those columns, because two stray quotes, such as ditto marks, make one cell of all the rows between them. This refuses a spreadsheet's wrapped notes too, so put each note on one line.
 
+Write a length as `1200`. A comma makes two cells of it, so a map is refused if a row's `metres` is one or two digits and the very next cell is exactly three digits, not counting spaces around them. A map that really means that can put `metres` last. A comma in a length of 100 km or more can still go unnoticed, if its row also leaves off a last column.
+
 ## Names
 Two names of a river or a landmark, in the map or the log, are the same if they differ only in:
 - case, or whether an accented letter was typed as one character or two
@@ -175,6 +177,7 @@ Apart from those checks on the files, the proofs start from the stretches and en
 Only tested:
 - that both readers read the log correctly, and that the Python module stores a walk, also on a full disk
 - that each row of the map becomes a stretch, also with generated rows and stray quotes
+- that a length with a thousands comma is refused
 - finding a landmark by its name, and telling whether two river names are the same, also with generated spellings
 - that a good map and log get a report, and each refusal's message, order and exit code
 - reading the options and their defaults, and finding today's date in the machine's time zone

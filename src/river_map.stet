@@ -3,6 +3,7 @@
 //     river,from,to,metres
 //     Alder,mill,quay,1200
 import csv
+import unicode
 import ./names { name_key }
 import ./network { LandmarkId, Network, has_one_main_branch, mouth_count }
 import ./shorthand { Distance }
@@ -28,6 +29,7 @@ pub type MapError =
   | circles(landmark: Text)
   | two_main_branches(river: Text, landmark: Text)
   | wrong_mouths(found: List<Text>, stated: Int)
+  | thousands_comma(line: Int)
 
 pub fn MapError.message(self) -> Text {
   match self {
@@ -42,6 +44,7 @@ pub fn MapError.message(self) -> Text {
       mouths = found.size.with_noun("mouth", "mouths")
       "the map has {mouths} ({found.join(", ")}), but --mouths is {stated}"
     }
+    :thousands_comma(line) => "metres: can't have a thousands comma (if it hasn't one, put this column last), on line {line}"
   }
 }
 
@@ -100,6 +103,31 @@ fn check_mouths(network: Network, stated: Int) {
   mouths = network.landmarks.filter(landmark => landmark.outflow is none)
   if mouths.size != stated {
     fail MapError.wrong_mouths(mouths.map(mouth => mouth.name), stated)
+  }
+}
+
+const blanks = ascii_set(" \t")  // What `csv.decode` trims from a heading.
+
+// Returns none if the cell has anything but digits, and spaces around them.
+fn digit_count(cell: Str) -> Int? {
+  digits = unicode.trim(cell)
+  if digits.bytes.all(byte => byte.is_digit()) { digits.size } else { none }
+}
+
+// 1,200 is two cells. If its row also leaves off a last column, it would pass as 1 m.
+fn check_thousands_commas(text: Str) {
+  var reader = csv.reader(text, ','), column: Int? = none
+  while reader.next() catch _ { panic("the map has been read as CSV") } {
+    at = column else {
+      column = reader.row.find_where(heading => heading.trim_chars(blanks) == "metres")
+      continue
+    }
+
+    if reader.row.slice(at, at + 2) is some([length, next])
+        and digit_count(length) is some(1 | 2)
+        and digit_count(next) == 3 {
+      fail MapError.thousands_comma(reader.line)
+    }
   }
 }
 
@@ -166,5 +194,6 @@ pub fn read(text: Str, mouths: Int) -> Network {
 
   network = build(rows)
   check_mouths(network, mouths)
+  check_thousands_commas(text)
   network
 }

@@ -155,6 +155,51 @@ test "a length that's written as the report prints it is read whole, or its map 
   expect network.stretches.map(stretch => stretch.metres) == [length]
 }
 
+test "a thousands comma is one or two digits, and then a cell of exactly three" {
+  (length, is_short) = each(
+    ("1", true),
+    ("99", true),
+    ("07", true),
+    ("\" 5\t\"", true),
+    ("100", false),
+    ("001", false),
+  )
+  (next, is_group) = each(
+    ("200", true),
+    ("000", true),
+    (" 200\u{a0}", true),
+    ("\"200\"", true),
+    ("", false),
+    ("20", false),
+    ("2000", false),
+    ("-20", false),
+    ("2.0", false),
+    ("2 0", false),
+    ("200m", false),
+  )
+  text = "\u{feff}river,from,to,\tmetres ,,\nA,x,y,{length},{next},200"
+  if is_short and is_group {
+    expect read(text, mouths: 1) fails :thousands_comma(2)
+  } else {
+    expect read(text, mouths: 1).stretches.size == 1
+  }
+}
+
+test "a map that means it can put metres last" {
+  expect read("river,from,to,metres,height\nA,x,y,40,120", mouths: 1) fails :thousands_comma(2)
+  expect read("height,river,from,to,metres\n120,A,x,y,40\n110,A,y,z,9", mouths: 1).stretches.size
+    == 2
+}
+
+test "the first thousands comma is reported, after the map's other checks" {
+  text = "\nriver,from,to,metres,notes\nA,a,b,5,\n\n,,,,\nA,b,c,1,200\nA,c,d,2,300\n"
+  expect read(text, mouths: 1) fails :thousands_comma(6)
+  expect read(text, mouths: 2) fails :wrong_mouths(_, _)
+
+  row = each("A,d,e,0,", "A,d,e,1", "A,d,e,1,\"\n\"", "A,c,e,1,", "B,x,x,1,", "A,x,b,1,")
+  expect read(text + row, mouths: 1) fails error and error is not :thousands_comma(_)
+}
+
 type Letter = Int where 0 <= it <= 5
 
 // A name, which may be written in either case.
