@@ -49,6 +49,18 @@ assert f"Bank covered: {len(walked):,} m of 4,000,000 m\n" in season, season[:20
 assert "Left out: 2 walks and 7 bags\n" in season, season[:200]
 assert season.split("\n\n")[2:] == report.split("\n\n")[2:], season[-400:]
 
+# A period that ends the day before the short walks leaves them all out, and lists every one.
+past = subprocess.run(
+    [os.environ["PROGRAM"], "report", "map.csv", "log", "--today", "2027-01-01", "--top", "1"]
+    + ["--since", "2027-01-01"],
+    stdout=subprocess.PIPE,
+    text=True,
+)
+assert past.returncode == 1, past.returncode
+assert "Walks: 2\nBags: 7, with 0 unplaced\n" in past.stdout, past.stdout[:200]
+assert f"Left out: {WALKS - 2:,} walks and {bags - 7:,} bags\n" in past.stdout, past.stdout[:200]
+assert past.stdout.count("  left out, with ") == WALKS - 2
+
 
 # Short walks from measured starts chop the banks up. Then either line of each pair on the sheet
 # has to fill its gap, so that nothing is left overdue.
