@@ -45,6 +45,6 @@ None.
 - A landmark's name with a control character (U+0000 to U+001F, or U+007F to U+009F) is refused like any other bad cell, so a map's first bad cell is the one reported. If the name also has a line break, a # or more than one word, the message is about that. Tabs around a name aren't part of it. A river's name may have a control character, which the report masks.
 - A combining dot (U+0307) on an `i` is that letter's own dot, and no accent. A name that's nothing but invisible characters is allowed, and all such names are the same.
 - Thousands commas are looked for last, and the first such line is reported. The digits are 0 to 9, the spaces around them may be of any kind, and the next cell may be in any column.
-- A map's mouths are counted just before that, after its other checks. A refusal names them in the order that they first appear under `to`, as they're spelt there.
+- A map's mouths are counted after its other checks, apart from the one for thousands commas. A refusal names them in the order that they first appear under `to`, as they're spelt there.
 - The Python module stores a walk without a note, and refuses one that has one. If the disk fills, it fails and leaves the log's lines as they were. It doesn't wait for the disk, so a power cut can lose the latest walks.
 - Files are UTF-8. A log's lines may end in LF, CR LF or CR. Only ASCII spaces part its words, so a line with just a no-break space on it is listed as unreadable.

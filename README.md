@@ -80,7 +80,7 @@ Otter Brook  spring      otter-pool    900 m           0 m            0 m   0.00
 Otter Brook  otter-pool  fork          600 m         400 m            0 m   2.00
 ```
 
-The period runs from that date to the report's, and can't start after it ends. A walk on either date is in, and any walk outside them is left out, so `--since 2026-06-01 --today 2026-08-31` gives just that summer's. A walk that's left out adds no bags and no cover, and isn't listed by `--walks`. An unreadable line needs attention whatever its date. So does a walk dated after the report, since its year may be mistyped, and it isn't a visit.
+The period runs from `--since` to the report's date, and can't start after it ends. A walk on either date is in, and any earlier or later one is left out. So `--since 2026-06-01 --today 2026-08-31` counts just that summer's walks. A walk that's left out adds no bags and no cover, and isn't listed by `--walks`. An unreadable line needs attention whatever its date. So does a walk dated after the report, since its year may be mistyped, and it isn't a visit.
 
 An earlier walk is still a visit, so "Overdue", "Never visited" and the sheet are the same as without `--since`. A walk that's left out therefore needs attention if it isn't placed in full, unless it's more than `--days` days old. All its bags stay left out:
 
@@ -177,7 +177,7 @@ Apart from those checks on the files, the proofs start from the stretches and en
 Only tested:
 - that both readers read the log correctly, and that the Python module stores a walk, also on a full disk
 - that each row of the map becomes a stretch, also with generated rows and stray quotes
-- that a length with a thousands comma is refused
+- refusing a map for a thousands comma
 - finding a landmark by its name, and telling whether two river names are the same, also with generated spellings
 - that a good map and log get a report, and each refusal's message, order and exit code
 - reading the options and their defaults, and finding today's date in the machine's time zone

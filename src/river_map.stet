@@ -44,7 +44,8 @@ pub fn MapError.message(self) -> Text {
       mouths = found.size.with_noun("mouth", "mouths")
       "the map has {mouths} ({found.join(", ")}), but --mouths is {stated}"
     }
-    :thousands_comma(line) => "metres: can't have a thousands comma (if it hasn't one, put this column last), on line {line}"
+    :thousands_comma(line) => "metres: can't have a thousands comma "
+      + "(if it hasn't one, put this column last), on line {line}"
   }
 }
 
