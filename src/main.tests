@@ -2,17 +2,23 @@
 import glue
 import sim
 import server/scenarios { CommandResult, move_clock, run_command, start_command, write_file }
+import ./demo
 import ./model { Outing, Reach, ReachCount, World, days_ago }
 import ./sample
 
-fn with_log(log: Str, time_zone: Str = "UTC", scene: fn()) {
+// Runs the scene on a machine that has the files `map` and `log`.
+pub fn with_files(map: Str, log: Str, time_zone: Str = "UTC", scene: fn()) {
   scenarios.run(
     main,
     autostart: false,
     settings: ["TZ={time_zone}"],
-    files: [("map", sample.map), ("log", log)],
+    files: [("map", map), ("log", log)],
     scene,
   )
+}
+
+fn with_log(log: Str, time_zone: Str = "UTC", scene: fn()) {
+  with_files(sample.map, log, time_zone, scene)
 }
 
 test "compare counts the lines that both readers agree on" with scenarios {
@@ -318,29 +324,9 @@ test "a bad map is refused" with scenarios {
   })
 }
 
-const demo_map = """
-  river,from,to,metres
-  Alder,source,weir,2500
-  Alder,weir,fork,1400
-  Alder,fork,mill,800
-  Alder,mill,quay,1200
-  Otter Brook,spring,otter-pool,900
-  Otter Brook,otter-pool,fork,600
-
-  """
-
-const demo_log = """
-  # date     start  way  distance  bank  bags
-  2026-08-15 weir   down 1.4km     L     6
-  2026-12-05 quay   up   2km       L     9
-  2026-12-12 fork   down 2km       R     4   # the same bank, from the other end
-  2027-01-03 mill   up   1.2km     R     6   via otter-pool
-  2027-01-04 mill   up   1km       L     5   # which branch?
-  """
-
 test "a misspelt landmark doesn't remove a fork" with scenarios {
   with_log("2027-01-04 mill up 1km L 5\n", () => {
-    write_file("river.csv", demo_map.replace("otter-pool,fork", "otter-pool,frok"))
+    write_file("river.csv", demo.map.replace("otter-pool,fork", "otter-pool,frok"))
     expect run_command("report river.csv log --today 2027-01-09 --top 1") == CommandResult {
       exit_code: 2,
       stderr: "riverbank: river.csv: the map has 2 mouths (quay, frok), but --mouths is 1\n",
@@ -352,7 +338,7 @@ test "a landmark's name can't send an escape code to the terminal" with scenario
   (name, spelt, option, line) =
     each(("spring", "spr\u{1b}[2Jing", "--sheet", 6), ("source", "sou\u{9b}rce", "", 2))
   with_log("2027-01-03 mill up 300m L 2\n", () => {
-    write_file("river.csv", demo_map.replace(name, spelt))
+    write_file("river.csv", demo.map.replace(name, spelt))
     expect run_command("report river.csv log --today 2027-01-09 {option}") == CommandResult {
       exit_code: 2,
       stderr: "riverbank: river.csv: from: can't have a control character, on line {line}\n",
@@ -362,7 +348,7 @@ test "a landmark's name can't send an escape code to the terminal" with scenario
 
 test "--mouths has to be the map's own number, and at least 1" with scenarios {
   with_log("", () => {
-    write_file("river.csv", demo_map)
+    write_file("river.csv", demo.map)
     expect run_command("report river.csv log --mouths 2") == CommandResult {
       exit_code: 2,
       stderr: "riverbank: river.csv: the map has 1 mouth (quay), but --mouths is 2\n",
@@ -582,7 +568,7 @@ test "the largest distance and count of bags are shared exactly" with scenarios 
 
     """
   with_log(log, () => {
-    write_file("map", demo_map)
+    write_file("map", demo.map)
     expect run_command("report map log --today 2027-01-09 --top 1 --walks") == CommandResult {
       exit_code: 1,
       stdout: """
@@ -633,7 +619,7 @@ test "the same bank is found from any landmark, and the way measured isn't walke
     2027-01-07 300m below mill up 400m R 4
     """
   with_log(log, () => {
-    write_file("map", demo_map)
+    write_file("map", demo.map)
     expect run_command("report map log --today 2027-01-09 --top 1 --walks") == CommandResult {
       stdout: """
         Cleanups up to 2027-01-09
@@ -683,7 +669,7 @@ test "a start can be measured onto a branch" with scenarios {
     2027-01-06 100m below weir down 100m R 2
     """
   with_log(log, () => {
-    write_file("map", demo_map)
+    write_file("map", demo.map)
     expect run_command("report map log --today 2027-01-09 --top 1 --walks") == CommandResult {
       stdout: """
         Cleanups up to 2027-01-09
@@ -735,7 +721,7 @@ test "a walk whose start can't be found is wholly unplaced" with scenarios {
     2027-01-05 0m above mill up 100m L 7
     """
   with_log(log, () => {
-    write_file("map", demo_map)
+    write_file("map", demo.map)
     expect run_command("report map log --today 2027-01-09 --top 1") == CommandResult {
       exit_code: 1,
       stdout: """
@@ -787,7 +773,7 @@ test "from a measured start, a walk goes by the old rules" with scenarios {
     2027-01-08 300m above mill up 100m R 1 via quay
     """
   with_log(log, () => {
-    write_file("map", demo_map)
+    write_file("map", demo.map)
     expect run_command("report map log --today 2027-01-09 --top 1 --walks") == CommandResult {
       exit_code: 1,
       stdout: """
@@ -850,8 +836,8 @@ test "both readers tell a measured start by its third word" with scenarios {
 }
 
 test "--sheet gives a pair of lines for each overdue row, and keeps the exit code" with scenarios {
-  with_log(demo_log, () => {
-    write_file("map", demo_map)
+  with_log(demo.log, () => {
+    write_file("map", demo.map)
     expect run_command("report map log --today 2027-01-09 --top 5 --sheet") == CommandResult {
       exit_code: 1,
       stdout: """
@@ -921,7 +907,7 @@ test "the sheet's lines can start between landmarks, and come before the walks" 
     2027-01-05 spring down 1300m R 0
     """
   with_log(log, () => {
-    write_file("map", demo_map)
+    write_file("map", demo.map)
     expect run_command("report map log --today 2027-01-09 --top 10 --walks --sheet")
       == CommandResult {
         stdout: """
@@ -1027,7 +1013,7 @@ test "--since gives a season's figures, and says what it left out" with scenario
     2027-01-04 mill up 1km L 5
     """
   with_log(log, () => {
-    write_file("map", demo_map)
+    write_file("map", demo.map)
     expect run_command("report map log --today 2027-01-09 --since 2026-12-01 --top 2")
       == CommandResult {
         exit_code: 1,
@@ -1073,7 +1059,7 @@ test "a walk on the day of --since is in, and --walks doesn't list one from the 
     2026-12-02 400m above fork down 600m R 3 via otter-pool
     """
   with_log(log, () => {
-    write_file("map", demo_map)
+    write_file("map", demo.map)
     expect run_command(
       "report map log --today 2027-01-09 --since 2026-12-01 --top 1 --walks --sheet"
     )
@@ -1127,7 +1113,7 @@ test "an old walk that's left out doesn't need attention" with scenarios {
     2026-12-20 mill down 1200m L 8
     """
   with_log(log, () => {
-    write_file("map", demo_map)
+    write_file("map", demo.map)
     expect run_command("report map log --today 2027-01-09 --since 2026-04-01 --top 1")
       == CommandResult {
         stdout: """
@@ -1161,7 +1147,7 @@ test "an old walk that's left out doesn't need attention" with scenarios {
 
 test "an earlier walk's mistake doesn't hide overdue bank without a warning" with scenarios {
   with_log("2026-11-30 source down 400km L 3", () => {
-    write_file("map", demo_map)
+    write_file("map", demo.map)
     expect run_command("report map log --today 2027-01-09 --since 2026-12-01 --top 2")
       == CommandResult {
         exit_code: 1,
@@ -1209,7 +1195,7 @@ test "a walk that's left out needs attention for --days days, in the order of th
     2026-12-21 source down 2500m L 1
     """
   with_log(log, () => {
-    write_file("map", demo_map)
+    write_file("map", demo.map)
     expect run_command(
       "report map log --today 2027-01-09 --since 2027-01-01 --days 30 --top 1 --walks"
     )
@@ -1261,7 +1247,7 @@ test "an unreadable line, or a walk after the report, needs attention whatever t
     2027-01-10 source down 1km L 3
     """
   with_log(log, () => {
-    write_file("map", demo_map)
+    write_file("map", demo.map)
     expect run_command("report map log --today 2027-01-09 --since 2027-01-09 --top 1")
       == CommandResult {
         exit_code: 1,
@@ -1299,8 +1285,8 @@ test "an unreadable line, or a walk after the report, needs attention whatever t
 }
 
 test "a past season's totals leave out the walks after it" with scenarios {
-  with_log(demo_log, () => {
-    write_file("map", demo_map)
+  with_log(demo.log, () => {
+    write_file("map", demo.map)
     expect run_command("report map log --today 2026-08-31 --since 2026-06-01 --top 1 --walks")
       == CommandResult {
         exit_code: 1,
@@ -1351,7 +1337,7 @@ test "a period can be in the past, and start before the days that count as recen
     2026-09-30 quay up 600m L 2
     """
   with_log(log, () => {
-    write_file("map", demo_map)
+    write_file("map", demo.map)
     expect run_command("report map log --today 2026-09-30 --since 2026-07-01 --top 3")
       == CommandResult {
         stdout: """
@@ -1445,7 +1431,7 @@ test "a difference that can't be seen doesn't split a river" with scenarios {
     Otter\u{a0}Brook\u{200e},spring,otter-pool,900
     Otter Brook,otter-pool,fork,600
     """
-  with_log(demo_log, () => {
+  with_log(demo.log, () => {
     write_file("map", map)
     expect run_command("report map log --today 2027-01-09 --top 3") == CommandResult {
       exit_code: 1,

@@ -1,4 +1,4 @@
-// A small river for tests.
+// A small river for tests, with a fork above a fork. demo.tests has README.md's longer one.
 //
 //     source --500-- weir --400-- fork --300-- mill --200-- quay    Alder
 //                                /
