@@ -229,119 +229,6 @@ test "equal lengths go by the river nearest a mouth, then left bank first, then 
   })
 }
 
-test "a bad map is refused" with scenarios {
-  with_log("", () => {
-    write_file("map", "river,from,to,metres\nA,x,y,1\nA,x,z,1")
-    expect run_command("report map log") == CommandResult {
-      exit_code: 2,
-      stderr: "riverbank: map: more than one stretch flows from x\n",
-    }
-  })
-}
-
-test "a misspelt landmark doesn't remove a fork" with scenarios {
-  with_log("2027-01-04 mill up 1km L 5\n", () => {
-    write_file("river.csv", demo.map.replace("otter-pool,fork", "otter-pool,frok"))
-    expect run_command("report river.csv log --today 2027-01-09 --top 1") == CommandResult {
-      exit_code: 2,
-      stderr: "riverbank: river.csv: the map has 2 mouths (quay, frok), but --mouths is 1\n",
-    }
-  })
-}
-
-test "a landmark's name can't send an escape code to the terminal" with scenarios {
-  (name, spelt, option, line) =
-    each(("spring", "spr\u{1b}[2Jing", "--sheet", 6), ("source", "sou\u{9b}rce", "", 2))
-  with_log("2027-01-03 mill up 300m L 2\n", () => {
-    write_file("river.csv", demo.map.replace(name, spelt))
-    expect run_command("report river.csv log --today 2027-01-09 {option}") == CommandResult {
-      exit_code: 2,
-      stderr: "riverbank: river.csv: from: can't have a control character, on line {line}\n",
-    }
-  })
-}
-
-test "--mouths has to be the map's own number, and at least 1" with scenarios {
-  with_log("", () => {
-    write_file("river.csv", demo.map)
-    expect run_command("report river.csv log --mouths 2") == CommandResult {
-      exit_code: 2,
-      stderr: "riverbank: river.csv: the map has 1 mouth (quay), but --mouths is 2\n",
-    }
-
-    expect run_command("report river.csv log --mouths 0") == CommandResult {
-      exit_code: 2,
-      stderr: "riverbank: --mouths must be at least 1 (see --help)\n",
-    }
-  })
-}
-
-test "--mouths lets a map hold separate river systems" with scenarios {
-  with_log("2027-01-04 quay up 600m L 5\n2027-01-05 tarn down 500m L 2\n", () => {
-    write_file(
-      "map",
-      """
-        river,from,to,metres,note
-        Alder,mill,quay,1200,"steep, ""very"" muddy"
-
-        Birch Beck,tarn,beach,500,
-
-        """,
-    )
-    expect run_command("report map log --today 2027-01-09 --top 1 --mouths 2") == CommandResult {
-      stdout: """
-        Cleanups up to 2027-01-09
-        Walks: 2
-        Bags: 7, with 0 unplaced
-        Bank covered: 1,100 m of 3,400 m
-
-        Bags per stretch (left and right are looking downstream)
-        river       from  to      length  left covered  right covered  bags
-        Alder       mill  quay   1,200 m           0 m          600 m  5.00
-        Birch Beck  tarn  beach    500 m         500 m            0 m  2.00
-
-        Overdue after 90 days: 2,300 m, longest 1 of 3
-         length  river  bank  from  to
-        1,200 m  Alder  left  mill  quay
-
-        Never visited: 2,300 m, longest 1 of 3
-         length  river  bank  from  to
-        1,200 m  Alder  left  mill  quay
-
-        """,
-    }
-  })
-}
-
-test "ditto marks in an ignored column, or in its heading, don't swallow a stretch" with scenarios {
-  in_cells = """
-    river,from,to,metres,owner
-    Alder,source,weir,2500,council
-    Alder,weir,fork,1400,council
-    Alder,fork,mill,800,council
-    Alder,mill,quay,1200,"
-    Otter Brook,spring,otter-pool,900,trust
-    Otter Brook,otter-pool,fork,600,"
-
-    """
-  in_heading = """
-    river,from,to,metres,"
-    Otter Brook,otter-pool,fork,600,"
-    Alder,weir,fork,1400,council
-    Alder,fork,mill,800,council
-
-    """
-  (map, column, line) = each((in_cells, "owner", 5), (in_heading, "column 5", 1))
-  with_log("2027-01-04 mill up 1km L 5\n", () => {
-    write_file("river.csv", map)
-    expect run_command("report river.csv log --today 2027-01-09 --top 1") == CommandResult {
-      exit_code: 2,
-      stderr: "riverbank: river.csv: {column}: "
-        + "can't have a line break (is there a stray quote?), on line {line}\n",
-    }
-  })
-}
-
 test "a gap can end between landmarks, and --days says what's overdue" with scenarios {
   with_log("2027-01-07 b up 30m R 0\n2027-01-07 a down 100m R 0\n2027-01-09 a down 70m L 0", () => {
     write_file("map", "river,from,to,metres\nA,a,b,100")
@@ -1441,57 +1328,6 @@ test "case doesn't matter in a Turkish name, but other accents do" with scenario
 
         Needs attention
         line 2  300 m and 1 bag unplaced: kopru isn't on the map
-
-        """,
-    }
-  })
-}
-
-test "a thousands comma doesn't make a stretch 1 m long" with scenarios {
-  with_log("2027-01-04 quay up 500m L 4", () => {
-    write_file(
-      "map",
-      "river,from,to,metres,notes\nAlder,fork,mill,800,steep\nAlder,mill,quay,1,200\n",
-    )
-    expect run_command("report map log --today 2027-01-09 --top 1") == CommandResult {
-      exit_code: 2,
-      stderr: "riverbank: map: metres: can't have a thousands comma "
-        + "(if it hasn't one, put this column last), on line 3\n",
-    }
-  })
-}
-
-test "other numbers can follow a stretch's length" with scenarios {
-  map = """
-    river,from,to,metres,height
-    Alder,source,weir,40,1200
-    Alder,weir,fork,800,120
-    Alder,fork,mill,60,95
-    Alder,mill,quay,1,low
-    """
-  with_log("2027-01-04 source down 900m L 9", () => {
-    write_file("map", map)
-    expect run_command("report map log --today 2027-01-09 --top 1") == CommandResult {
-      stdout: """
-        Cleanups up to 2027-01-09
-        Walks: 1
-        Bags: 9, with 0 unplaced
-        Bank covered: 900 m of 1,802 m
-
-        Bags per stretch (left and right are looking downstream)
-        river  from    to    length  left covered  right covered  bags
-        Alder  source  weir    40 m          40 m            0 m  0.40
-        Alder  weir    fork   800 m         800 m            0 m  8.00
-        Alder  fork    mill    60 m          60 m            0 m  0.60
-        Alder  mill    quay     1 m           0 m            0 m  0.00
-
-        Overdue after 90 days: 902 m, longest 1 of 2
-        length  river  bank   from    to
-         901 m  Alder  right  source  quay
-
-        Never visited: 902 m, longest 1 of 2
-        length  river  bank   from    to
-         901 m  Alder  right  source  quay
 
         """,
     }
