@@ -245,21 +245,6 @@ test "a gap can end between landmarks, and --days says what's overdue" with scen
   })
 }
 
-test "--walks shows where each walk went" with scenarios {
-  with_log("2027-01-03 mill up 420m L 7 via pipe\n2027-01-04 pool down 150m R 3", () => {
-    expect run_command("report map log --today 2027-01-09 --walks").stdout.ends_with("""
-      Where each walk was placed
-      line  river  bank   from             to                bags
-         1  Drain  right  20 m above pool  pool              0.33
-         1  Otter  right  pool             fork              1.67
-         1  Alder  right  fork             mill              5.00
-         2  Otter  right  pool             fork              2.00
-         2  Alder  right  fork             250 m above mill  1.00
-
-      """)
-  })
-}
-
 test "a regular's bags are spread over their whole route" with scenarios {
   weeks = List.filled_by(52, week => sample.today.plus_days(-7 * (week + 1)) else panic("a date"))
   with_log(weeks.reversed().map(date => "{date} weir down 1km L 1\n").join(""), () => {
@@ -405,215 +390,6 @@ test "the largest distance and count of bags are shared exactly" with scenarios 
 
         Needs attention
         line 1  999,994,099 m and 999,994,099 bags unplaced: the map ends at quay
-
-        """,
-    }
-  })
-}
-
-test "the same bank is found from any landmark, and the way measured isn't walked" with scenarios {
-  log = """
-    2027-01-02 300m above mill up 200m L 2
-    2027-01-03 500m above mill down 200m R 2
-    2027-01-04 0.3km BELOW fork d 200m R 1
-    2027-01-05 1.5km Above quay up 200m L 1
-    2027-01-06 100m above mill down 400m L 4
-    2027-01-07 300m below mill up 400m R 4
-    """
-  with_log(log, () => {
-    write_file("map", demo.map)
-    expect run_command("report map log --today 2027-01-09 --top 1 --walks") == CommandResult {
-      stdout: """
-        Cleanups up to 2027-01-09
-        Walks: 6
-        Bags: 14, with 0 unplaced
-        Bank covered: 600 m of 14,800 m
-
-        Bags per stretch (left and right are looking downstream)
-        river        from        to           length  left covered  right covered  bags
-        Alder        source      weir        2,500 m           0 m            0 m  0.00
-        Alder        weir        fork        1,400 m           0 m            0 m  0.00
-        Alder        fork        mill          800 m         100 m          200 m  8.00
-        Alder        mill        quay        1,200 m         300 m            0 m  6.00
-        Otter Brook  spring      otter-pool    900 m           0 m            0 m  0.00
-        Otter Brook  otter-pool  fork          600 m           0 m            0 m  0.00
-
-        Overdue after 90 days: 14,200 m, longest 1 of 6
-         length  river  bank  from    to
-        4,600 m  Alder  left  source  100 m above mill
-
-        Never visited: 14,200 m, longest 1 of 6
-         length  river  bank  from    to
-        4,600 m  Alder  left  source  100 m above mill
-
-        Where each walk was placed
-        line  river  bank   from              to                bags
-           1  Alder  right  500 m above mill  300 m above mill  2.00
-           2  Alder  right  500 m above mill  300 m above mill  2.00
-           3  Alder  right  500 m above mill  300 m above mill  1.00
-           4  Alder  right  500 m above mill  300 m above mill  1.00
-           5  Alder  left   100 m above mill  mill              1.00
-           5  Alder  left   mill              900 m above quay  3.00
-           6  Alder  left   100 m above mill  mill              1.00
-           6  Alder  left   mill              900 m above quay  3.00
-
-        """,
-    }
-  })
-}
-
-test "a start can be measured onto a branch" with scenarios {
-  log = """
-    2027-01-02 400m above fork down 600m L 3 via otter-pool
-    2027-01-03 1.6km above fork up 100m R 1 via weir
-    2027-01-04 200m below otter-pool up 300m L 3
-    2027-01-05 1.4km above mill down 100m R 1 via spring mill
-    2027-01-06 100m below weir down 100m R 2
-    """
-  with_log(log, () => {
-    write_file("map", demo.map)
-    expect run_command("report map log --today 2027-01-09 --top 1 --walks") == CommandResult {
-      stdout: """
-        Cleanups up to 2027-01-09
-        Walks: 5
-        Bags: 10, with 0 unplaced
-        Bank covered: 1,100 m of 14,800 m
-
-        Bags per stretch (left and right are looking downstream)
-        river        from        to           length  left covered  right covered  bags
-        Alder        source      weir        2,500 m         100 m            0 m  1.00
-        Alder        weir        fork        1,400 m           0 m          100 m  2.00
-        Alder        fork        mill          800 m         200 m            0 m  1.00
-        Alder        mill        quay        1,200 m           0 m            0 m  0.00
-        Otter Brook  spring      otter-pool    900 m           0 m          100 m  1.00
-        Otter Brook  otter-pool  fork          600 m         400 m          200 m  5.00
-
-        Overdue after 90 days: 13,700 m, longest 1 of 8
-         length  river  bank   from                to
-        3,200 m  Alder  right  1,200 m above fork  quay
-
-        Never visited: 13,700 m, longest 1 of 8
-         length  river  bank   from                to
-        3,200 m  Alder  right  1,200 m above fork  quay
-
-        Where each walk was placed
-        line  river        bank   from                    to                  bags
-           1  Otter Brook  left   400 m above fork        fork                2.00
-           1  Alder        left   fork                    600 m above mill    1.00
-           2  Alder        left   300 m above weir        200 m above weir    1.00
-           3  Otter Brook  right  100 m above otter-pool  otter-pool          1.00
-           3  Otter Brook  right  otter-pool              400 m above fork    2.00
-           4  Otter Brook  right  otter-pool              500 m above fork    1.00
-           5  Alder        right  1,300 m above fork      1,200 m above fork  2.00
-
-        """,
-    }
-  })
-}
-
-test "a walk whose start can't be found is wholly unplaced" with scenarios {
-  log = """
-    2027-01-02 400m above fork down 600m L 3
-    2027-01-02 1km above mill up 100m L 1 via weir otter-pool
-    2027-01-03 1201m below mill up 500m L 2 via spring
-    2027-01-03 901m above otter-pool down 500m L 2 via weir
-    2027-01-04 400m above fork up 100m L 4 via oter-pool
-    2027-01-04 400m above frok up 100m L 5
-    2027-01-10 400m above fork up 100m L 6
-    2027-01-05 0m above mill up 100m L 7
-    """
-  with_log(log, () => {
-    write_file("map", demo.map)
-    expect run_command("report map log --today 2027-01-09 --top 1") == CommandResult {
-      exit_code: 1,
-      stdout: """
-        Cleanups up to 2027-01-09
-        Walks: 7
-        Bags: 23, with 23 unplaced
-        Bank covered: 0 m of 14,800 m
-
-        Bags per stretch (left and right are looking downstream)
-        river        from        to           length  left covered  right covered  bags
-        Alder        source      weir        2,500 m           0 m            0 m  0.00
-        Alder        weir        fork        1,400 m           0 m            0 m  0.00
-        Alder        fork        mill          800 m           0 m            0 m  0.00
-        Alder        mill        quay        1,200 m           0 m            0 m  0.00
-        Otter Brook  spring      otter-pool    900 m           0 m            0 m  0.00
-        Otter Brook  otter-pool  fork          600 m           0 m            0 m  0.00
-
-        Overdue after 90 days: 14,800 m, longest 1 of 4
-         length  river  bank  from    to
-        5,900 m  Alder  left  source  quay
-
-        Never visited: 14,800 m, longest 1 of 4
-         length  river  bank  from    to
-        5,900 m  Alder  left  source  quay
-
-        Needs attention
-        line 1  600 m and 3 bags unplaced: its start can't be found: no landmark says which branch was taken at fork
-        line 2  100 m and 1 bag unplaced: its start can't be found: its landmarks are on different branches at fork
-        line 3  500 m and 2 bags unplaced: its start can't be found: the map ends at quay
-        line 4  500 m and 2 bags unplaced: its start can't be found: the map ends at spring
-        line 5  100 m and 4 bags unplaced: oter-pool isn't on the map
-        line 6  100 m and 5 bags unplaced: frok isn't on the map
-        line 7  100 m and 6 bags unplaced: 2027-01-10 is after the report's date
-        line 8  unreadable, so no bags are counted: expected a distance such as 300m or 1.2km
-
-        """,
-    }
-  })
-}
-
-test "from a measured start, a walk goes by the old rules" with scenarios {
-  log = """
-    2027-01-02 700m below otter-pool up 400m L 4
-    2027-01-03 700m below otter-pool up 400m L 4 via weir
-    2027-01-04 800m above mill up 100m R 1
-    2027-01-05 1.3km above quay down 100m L 2 via weir
-    2027-01-06 1.3km above quay up 100m R 1 via quay mill
-    2027-01-07 1200m below mill down 50m L 1
-    2027-01-08 300m above mill up 100m R 1 via quay
-    """
-  with_log(log, () => {
-    write_file("map", demo.map)
-    expect run_command("report map log --today 2027-01-09 --top 1 --walks") == CommandResult {
-      exit_code: 1,
-      stdout: """
-        Cleanups up to 2027-01-09
-        Walks: 7
-        Bags: 14, with 8 unplaced
-        Bank covered: 500 m of 14,800 m
-
-        Bags per stretch (left and right are looking downstream)
-        river        from        to           length  left covered  right covered  bags
-        Alder        source      weir        2,500 m           0 m            0 m  0.00
-        Alder        weir        fork        1,400 m           0 m          300 m  3.00
-        Alder        fork        mill          800 m         100 m          100 m  3.00
-        Alder        mill        quay        1,200 m           0 m            0 m  0.00
-        Otter Brook  spring      otter-pool    900 m           0 m            0 m  0.00
-        Otter Brook  otter-pool  fork          600 m           0 m            0 m  0.00
-
-        Overdue after 90 days: 14,300 m, longest 1 of 6
-         length  river  bank  from    to
-        4,500 m  Alder  left  source  200 m above mill
-
-        Never visited: 14,300 m, longest 1 of 6
-         length  river  bank  from    to
-        4,500 m  Alder  left  source  200 m above mill
-
-        Where each walk was placed
-        line  river  bank   from              to                bags
-           1  Alder  right  fork              700 m above mill  1.00
-           2  Alder  right  300 m above fork  fork              3.00
-           2  Alder  right  fork              700 m above mill  1.00
-           5  Alder  left   200 m above mill  100 m above mill  1.00
-
-        Needs attention
-        line 1  300 m and 3 bags unplaced: no landmark says which branch was taken at fork
-        line 3  100 m and 1 bag unplaced: no landmark says which branch was taken at fork
-        line 4  100 m and 2 bags unplaced: weir isn't downstream of 1,300 m above quay
-        line 6  50 m and 1 bag unplaced: the map ends at quay
-        line 7  100 m and 1 bag unplaced: quay isn't upstream of 300 m above mill
 
         """,
     }

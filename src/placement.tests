@@ -79,7 +79,7 @@ test "a landmark behind the walker may be named only if it was measured past, or
   expect placed("10m below weir up 5m L 1 via fork").snag == :off_route("fork")
 }
 
-test "a measured start's reasons have their own order, and a landmark's are as they were" {
+test "an unknown via is reported first from a measured start, and in its turn from a landmark" {
   no_start = Snag.start_not_found(Stop { at: landmark("fork"), obstacle: :no_evidence })
   expect placed("301m above mill up 5m L 1 via quay wier", "2027-01-10").snag == :in_future
   expect placed("301m above mill up 5m L 1 via quay wier").snag == :unknown_landmark("wier")
