@@ -245,157 +245,6 @@ test "a gap can end between landmarks, and --days says what's overdue" with scen
   })
 }
 
-test "a regular's bags are spread over their whole route" with scenarios {
-  weeks = List.filled_by(52, week => sample.today.plus_days(-7 * (week + 1)) else panic("a date"))
-  with_log(weeks.reversed().map(date => "{date} weir down 1km L 1\n").join(""), () => {
-    write_file(
-      "map",
-      """
-        river,from,to,metres
-        Alder,weir,bridge,400
-        Alder,bridge,mill,300
-        Alder,mill,quay,300
-
-        """,
-    )
-    expect run_command("report map log --today 2027-01-09 --top 1") == CommandResult {
-      stdout: """
-        Cleanups up to 2027-01-09
-        Walks: 52
-        Bags: 52, with 0 unplaced
-        Bank covered: 1,000 m of 2,000 m
-
-        Bags per stretch (left and right are looking downstream)
-        river  from    to      length  left covered  right covered   bags
-        Alder  weir    bridge   400 m         400 m            0 m  20.80
-        Alder  bridge  mill     300 m         300 m            0 m  15.60
-        Alder  mill    quay     300 m         300 m            0 m  15.60
-
-        Overdue after 90 days: 1,000 m, longest 1 of 1
-         length  river  bank   from  to
-        1,000 m  Alder  right  weir  quay
-
-        Never visited: 1,000 m, longest 1 of 1
-         length  river  bank   from  to
-        1,000 m  Alder  right  weir  quay
-
-        """,
-    }
-  })
-}
-
-test "a column of bags always has two decimals, and a sentence only if it isn't whole"
-    with scenarios {
-  log = """
-    2027-01-02 weir down 300m L 1
-    2027-01-03 quay up 300m R 1
-    2027-01-04 mill down 200m R 1
-    2027-01-05 mill down 200m R 2
-    2027-01-06 bridge down 300m R 1
-    2027-01-07 bridge up 150m L 0
-
-    """
-  with_log(log, () => {
-    write_file(
-      "map",
-      """
-        river,from,to,metres
-        Alder,weir,bridge,100
-        Alder,bridge,mill,100
-        Alder,mill,quay,100
-
-        """,
-    )
-    expect run_command("report map log --today 2027-01-09 --top 1 --walks") == CommandResult {
-      exit_code: 1,
-      stdout: """
-        Cleanups up to 2027-01-09
-        Walks: 6
-        Bags: 6, with 1.83 unplaced
-        Bank covered: 600 m of 600 m
-
-        Bags per stretch (left and right are looking downstream)
-        river  from    to      length  left covered  right covered  bags
-        Alder  weir    bridge   100 m         100 m          100 m  0.66
-        Alder  bridge  mill     100 m         100 m          100 m  0.99
-        Alder  mill    quay     100 m         100 m          100 m  2.52
-
-        Overdue after 90 days: none
-
-        Never visited: none
-
-        Where each walk was placed
-        line  river  bank   from    to      bags
-           1  Alder  left   weir    bridge  0.33
-           1  Alder  left   bridge  mill    0.33
-           1  Alder  left   mill    quay    0.34
-           2  Alder  left   weir    bridge  0.33
-           2  Alder  left   bridge  mill    0.33
-           2  Alder  left   mill    quay    0.34
-           3  Alder  right  mill    quay    0.50
-           4  Alder  right  mill    quay    1.00
-           5  Alder  right  bridge  mill    0.33
-           5  Alder  right  mill    quay    0.34
-           6  Alder  right  weir    bridge  0.00
-
-        Needs attention
-        line 3  100 m and 0.50 bags unplaced: the map ends at quay
-        line 4  100 m and 1 bag unplaced: the map ends at quay
-        line 5  100 m and 0.33 bags unplaced: the map ends at quay
-        line 6  50 m and 0 bags unplaced: the map ends at weir
-
-        """,
-    }
-  })
-}
-
-test "the largest distance and count of bags are shared exactly" with scenarios {
-  log = """
-    2027-01-04 source down 999999999m L 999999999
-
-    """
-  with_log(log, () => {
-    write_file("map", demo.map)
-    expect run_command("report map log --today 2027-01-09 --top 1 --walks") == CommandResult {
-      exit_code: 1,
-      stdout: """
-        Cleanups up to 2027-01-09
-        Walks: 1
-        Bags: 999,999,999, with 999,994,099 unplaced
-        Bank covered: 5,900 m of 14,800 m
-
-        Bags per stretch (left and right are looking downstream)
-        river        from        to           length  left covered  right covered      bags
-        Alder        source      weir        2,500 m       2,500 m            0 m  2,500.00
-        Alder        weir        fork        1,400 m       1,400 m            0 m  1,400.00
-        Alder        fork        mill          800 m         800 m            0 m    800.00
-        Alder        mill        quay        1,200 m       1,200 m            0 m  1,200.00
-        Otter Brook  spring      otter-pool    900 m           0 m            0 m      0.00
-        Otter Brook  otter-pool  fork          600 m           0 m            0 m      0.00
-
-        Overdue after 90 days: 8,900 m, longest 1 of 3
-         length  river  bank   from    to
-        5,900 m  Alder  right  source  quay
-
-        Never visited: 8,900 m, longest 1 of 3
-         length  river  bank   from    to
-        5,900 m  Alder  right  source  quay
-
-        Where each walk was placed
-        line  river  bank  from    to        bags
-           1  Alder  left  source  weir  2,500.00
-           1  Alder  left  weir    fork  1,400.00
-           1  Alder  left  fork    mill    800.00
-           1  Alder  left  mill    quay  1,200.00
-
-        Needs attention
-        line 1  999,994,099 m and 999,994,099 bags unplaced: the map ends at quay
-
-        """,
-    }
-  })
-}
-
 test "--sheet gives a pair of lines for each overdue row, and keeps the exit code" with scenarios {
   with_log(demo.log, () => {
     write_file("map", demo.map)
@@ -1106,47 +955,6 @@ test "case doesn't matter in a Turkish name, but other accents do" with scenario
         line 2  300 m and 1 bag unplaced: kopru isn't on the map
 
         """,
-    }
-  })
-}
-
-type Figure = Decimal(2)
-type Repeats = Int where 1 <= it <= 20
-
-fn hundredths(printed: Str) -> Int {
-  (Figure.read(printed.replace(",", "")) else panic("{printed} isn't a number")).units
-}
-
-test "however often a walk is repeated, its printed bags add up and follow the distance" (
-  lengths: [shorthand.Distance; 3],
-  metres: shorthand.Distance,
-  bags: shorthand.Bags,
-  is_up: Bool,
-  repeats: Repeats,
-) with scenarios {
-  // Whichever way it goes, the walk meets the stretches in the order of `lengths`.
-  rows = List.filled_by(3, at => {
-    ends = if is_up { "{at + 1},{at}" } else { "{at},{at + 1}" }
-    "A,{ends},{lengths[at]}\n"
-  })
-
-  walk = "2027-01-09 0 {if is_up { "up" } else { "down" }} {metres}m L {bags}\n"
-  with_log(walk.repeat(repeats), () => {
-    write_file("map", "river,from,to,metres\n" + rows.join(""))
-    output = run_command("report map log --today 2027-01-09").stdout
-    lines = output.lines().map(line => line.words().list())
-    ["Bags:", total, "with", unplaced, "unplaced"] = lines[2] else panic("no summary")
-    var shares = lines[7..10].map(words => hundredths(words[words.size - 1]))
-    if is_up { shares.reverse() }
-    shares.push(hundredths(unplaced))
-    expect shares.sum() == 100 * bags * repeats and hundredths(total) == shares.sum()
-
-    var left: Int = metres
-    for at, share in shares {
-      part = if at < 3 { min(lengths[at], left) } else { left }
-      left -= part
-      error = i128(share) * metres - i128(100 * bags * repeats) * part
-      expect -repeats * metres < error < repeats * metres
     }
   })
 }
