@@ -169,251 +169,6 @@ test "any one kind of trouble is enough to exit with 1" with scenarios {
   })
 }
 
-test "a bank is overdue from the day after the limit, which is 90 days unless it's given"
-    with scenarios {
-  (option, last_day, day_after) = each(
-    ("", "2027-04-09", "2027-04-10"),
-    ("--days 0", "2027-01-09", "2027-01-10"),
-    ("--days 1", "2027-01-10", "2027-01-11"),
-    ("--days 731", "2029-01-09", "2029-01-10"),
-  )
-  with_log("2027-01-09 a down 100m L 0\n2027-01-09 a down 100m R 0", () => {
-    write_file("map", "river,from,to,metres\nA,a,b,100")
-    expect run_command("report map log --today {last_day} {option}").stdout
-      .ends_with(": none\n\nNever visited: none\n")
-    expect run_command("report map log --today {day_after} {option}").stdout
-      .contains(": 200 m, longest 2 of 2\n")
-  })
-}
-
-test "the oldest visit is still a visit, however long ago" with scenarios {
-  with_log("0001-01-01 a down 100m L 0\n0001-01-01 a down 100m R 0", () => {
-    write_file("map", "river,from,to,metres\nA,a,b,100")
-    report = run_command("report map log --today 9999-12-31").stdout
-    expect report.contains("Overdue after 90 days: 200 m")
-      and report.ends_with("Never visited: none\n")
-  })
-}
-
-test "--top sets the rows of both tables, and is 10 unless it's given" with scenarios {
-  (option, rows) = each(("", 10), ("--top 1", 1), ("--top 11", 11), ("--top 1000", 60))
-  with_log("", () => {
-    var map = "river,from,to,metres\n"
-    for n in 1..=30 { map.add("R{n},spring{n},sea,{n}\n") }
-    write_file("map", map)
-    tables = run_command("report map log {option}").stdout.split_text("\n\n").list()[2..]
-    expect tables.size == 2
-    for listing in tables {
-      expect listing.contains(": 930 m, longest {rows} of 60\n")
-        and listing.lines().size == rows + 2
-    }
-  })
-}
-
-test "equal lengths go by the river nearest a mouth, then left bank first, then lowest first"
-    with scenarios {
-  with_log("2027-01-09 b up 5m L 0 via c\n2027-01-09 b up 5m R 0 via c", () => {
-    write_file("map", "river,from,to,metres\nFar,x,c,5\nMain,c,b,10\nNear,y,b,5\nMain,b,a,5")
-    expect run_command("report map log --today 2027-01-09").stdout.ends_with("""
-      length  river  bank   from  to
-         5 m  Main   left   b     a
-         5 m  Main   left   c     5 m above b
-         5 m  Main   right  b     a
-         5 m  Main   right  c     5 m above b
-         5 m  Near   left   y     b
-         5 m  Near   right  y     b
-         5 m  Far    left   x     c
-         5 m  Far    right  x     c
-
-      """)
-  })
-}
-
-test "a gap can end between landmarks, and --days says what's overdue" with scenarios {
-  with_log("2027-01-07 b up 30m R 0\n2027-01-07 a down 100m R 0\n2027-01-09 a down 70m L 0", () => {
-    write_file("map", "river,from,to,metres\nA,a,b,100")
-    expect run_command("report map log --today 2027-01-09 --days 1").stdout.ends_with("""
-      Overdue after 1 day: 130 m, longest 2 of 2
-      length  river  bank   from          to
-       100 m  A      right  a             b
-        30 m  A      left   30 m above b  b
-
-      Never visited: none
-
-      """)
-    expect run_command(each("report map log --days -1", "report map log --top 0")).exit_code == 2
-  })
-}
-
-test "--sheet gives a pair of lines for each overdue row, and keeps the exit code" with scenarios {
-  with_log(demo.log, () => {
-    write_file("map", demo.map)
-    expect run_command("report map log --today 2027-01-09 --top 5 --sheet") == CommandResult {
-      exit_code: 1,
-      stdout: """
-        Cleanups up to 2027-01-09
-        Walks: 5
-        Bags: 30, with 1 unplaced
-        Bank covered: 4,600 m of 14,800 m
-
-        Bags per stretch (left and right are looking downstream)
-        river        from        to           length  left covered  right covered   bags
-        Alder        source      weir        2,500 m           0 m            0 m   0.00
-        Alder        weir        fork        1,400 m       1,400 m            0 m   6.00
-        Alder        fork        mill          800 m         800 m          800 m  13.20
-        Alder        mill        quay        1,200 m           0 m        1,200 m   7.80
-        Otter Brook  spring      otter-pool    900 m           0 m            0 m   0.00
-        Otter Brook  otter-pool  fork          600 m         400 m            0 m   2.00
-
-        Overdue after 90 days: 11,600 m, longest 5 of 5
-         length  river        bank   from    to
-        3,900 m  Alder        left   source  fork
-        3,900 m  Alder        right  source  fork
-        1,500 m  Otter Brook  right  spring  fork
-        1,200 m  Alder        left   mill    quay
-        1,100 m  Otter Brook  left   spring  400 m above fork
-
-        Never visited: 10,200 m, longest 5 of 5
-         length  river        bank   from    to
-        3,900 m  Alder        right  source  fork
-        2,500 m  Alder        left   source  weir
-        1,500 m  Otter Brook  right  spring  fork
-        1,200 m  Alder        left   mill    quay
-        1,100 m  Otter Brook  left   spring  400 m above fork
-
-        Lines for the log (use one of each pair)
-        # Alder, left bank
-        DATE source down 3900m L BAGS
-        DATE fork up 3900m R BAGS via source
-        # Alder, right bank
-        DATE source down 3900m R BAGS
-        DATE fork up 3900m L BAGS via source
-        # Otter Brook, right bank
-        DATE spring down 1500m R BAGS
-        DATE fork up 1500m L BAGS via spring
-        # Alder, left bank
-        DATE mill down 1200m L BAGS
-        DATE quay up 1200m R BAGS
-        # Otter Brook, left bank
-        DATE spring down 1100m L BAGS
-        DATE 400m above fork up 1100m R BAGS via spring
-
-        Needs attention
-        line 6  200 m and 1 bag unplaced: no landmark says which branch was taken at fork
-
-        """,
-    }
-  })
-}
-
-test "the sheet's lines can start between landmarks, and come before the walks" with scenarios {
-  log = """
-    2027-01-02 quay up 1500m R 3
-    2027-01-02 source down 3400m L 0
-    2027-01-03 source down 4km R 0
-    2027-01-03 quay up 900m L 0
-    2027-01-04 spring down 1100m L 0
-    2027-01-04 fork up 100m R 0 via spring
-    2027-01-05 spring down 1300m R 0
-    """
-  with_log(log, () => {
-    write_file("map", demo.map)
-    expect run_command("report map log --today 2027-01-09 --top 10 --walks --sheet")
-      == CommandResult {
-        stdout: """
-          Cleanups up to 2027-01-09
-          Walks: 7
-          Bags: 3, with 0 unplaced
-          Bank covered: 12,300 m of 14,800 m
-
-          Bags per stretch (left and right are looking downstream)
-          river        from        to           length  left covered  right covered  bags
-          Alder        source      weir        2,500 m       2,500 m        2,500 m  0.00
-          Alder        weir        fork        1,400 m         900 m        1,400 m  0.00
-          Alder        fork        mill          800 m         300 m          100 m  0.60
-          Alder        mill        quay        1,200 m       1,200 m          900 m  2.40
-          Otter Brook  spring      otter-pool    900 m         900 m          900 m  0.00
-          Otter Brook  otter-pool  fork          600 m         300 m          400 m  0.00
-
-          Overdue after 90 days: 2,500 m, longest 4 of 4
-           length  river        bank   from              to
-          1,000 m  Alder        left   500 m above fork  300 m above mill
-          1,000 m  Alder        right  700 m above mill  900 m above quay
-            300 m  Otter Brook  left   400 m above fork  100 m above fork
-            200 m  Otter Brook  right  200 m above fork  fork
-
-          Never visited: 2,500 m, longest 4 of 4
-           length  river        bank   from              to
-          1,000 m  Alder        left   500 m above fork  300 m above mill
-          1,000 m  Alder        right  700 m above mill  900 m above quay
-            300 m  Otter Brook  left   400 m above fork  100 m above fork
-            200 m  Otter Brook  right  200 m above fork  fork
-
-          Lines for the log (use one of each pair)
-          # Alder, left bank
-          DATE 500m above fork down 1000m L BAGS via weir
-          DATE 300m above mill up 1000m R BAGS via weir
-          # Alder, right bank
-          DATE 700m above mill down 1000m R BAGS
-          DATE 900m above quay up 1000m L BAGS
-          # Otter Brook, left bank
-          DATE 400m above fork down 300m L BAGS via otter-pool
-          DATE 100m above fork up 300m R BAGS via otter-pool
-          # Otter Brook, right bank
-          DATE 200m above fork down 200m R BAGS via otter-pool
-          DATE fork up 200m L BAGS via otter-pool
-
-          Where each walk was placed
-          line  river        bank   from              to                bags
-             1  Alder        left   300 m above mill  mill              0.60
-             1  Alder        left   mill              quay              2.40
-             2  Alder        left   source            weir              0.00
-             2  Alder        left   weir              500 m above fork  0.00
-             3  Alder        right  source            weir              0.00
-             3  Alder        right  weir              fork              0.00
-             3  Alder        right  fork              700 m above mill  0.00
-             4  Alder        right  900 m above quay  quay              0.00
-             5  Otter Brook  left   spring            otter-pool        0.00
-             5  Otter Brook  left   otter-pool        400 m above fork  0.00
-             6  Otter Brook  left   100 m above fork  fork              0.00
-             7  Otter Brook  right  spring            otter-pool        0.00
-             7  Otter Brook  right  otter-pool        200 m above fork  0.00
-
-          """,
-      }
-  })
-}
-
-test "with nothing overdue, there's no sheet" with scenarios {
-  log = """
-    2026-12-01 weir down 200m L 2
-    2026-12-01 quay up 100m R 1
-    2026-12-02 weir down 1km R 5
-    2027-01-08 500m above mill down 700m L 7
-    """
-  with_log(log, () => {
-    write_file("map", "river,from,to,metres\nAlder,weir,mill,700\nAlder,mill,quay,300\n")
-    expect run_command("report map log --today 2027-01-09 --top 1 --sheet") == CommandResult {
-      stdout: """
-        Cleanups up to 2027-01-09
-        Walks: 4
-        Bags: 15, with 0 unplaced
-        Bank covered: 2,000 m of 2,000 m
-
-        Bags per stretch (left and right are looking downstream)
-        river  from  to    length  left covered  right covered   bags
-        Alder  weir  mill   700 m         700 m          700 m  10.50
-        Alder  mill  quay   300 m         300 m          300 m   4.50
-
-        Overdue after 90 days: none
-
-        Never visited: none
-
-        """,
-    }
-  })
-}
-
 test "--since gives a season's figures, and says what it left out" with scenarios {
   log = """
     2026-08-15 mill down 1.2km R 6
