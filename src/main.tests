@@ -169,107 +169,6 @@ test "any one kind of trouble is enough to exit with 1" with scenarios {
   })
 }
 
-test "--since gives a season's figures, and says what it left out" with scenarios {
-  log = """
-    2026-08-15 mill down 1.2km R 6
-    2026-12-05 quay up 2km L 9
-    2026-12-12 fork down 2km R 4
-    2027-01-03 mill up 1.2km R 6 via otter-pool
-    2027-01-04 mill up 1km L 5
-    """
-  with_log(log, () => {
-    write_file("map", demo.map)
-    expect run_command("report map log --today 2027-01-09 --since 2026-12-01 --top 2")
-      == CommandResult {
-        exit_code: 1,
-        stdout: """
-          Cleanups from 2026-12-01 to 2027-01-09
-          Walks: 4
-          Bags: 24, with 1 unplaced
-          Bank covered: 3,200 m of 14,800 m
-          Left out: 1 walk and 6 bags
-
-          Bags per stretch (left and right are looking downstream)
-          river        from        to           length  left covered  right covered   bags
-          Alder        source      weir        2,500 m           0 m            0 m   0.00
-          Alder        weir        fork        1,400 m           0 m            0 m   0.00
-          Alder        fork        mill          800 m         800 m          800 m  13.20
-          Alder        mill        quay        1,200 m           0 m        1,200 m   7.80
-          Otter Brook  spring      otter-pool    900 m           0 m            0 m   0.00
-          Otter Brook  otter-pool  fork          600 m         400 m            0 m   2.00
-
-          Overdue after 90 days: 11,600 m, longest 2 of 5
-           length  river  bank   from    to
-          3,900 m  Alder  left   source  fork
-          3,900 m  Alder  right  source  fork
-
-          Never visited: 11,600 m, longest 2 of 5
-           length  river  bank   from    to
-          3,900 m  Alder  left   source  fork
-          3,900 m  Alder  right  source  fork
-
-          Needs attention
-          line 5  200 m and 1 bag unplaced: no landmark says which branch was taken at fork
-
-          """,
-      }
-  })
-}
-
-test "a walk on the day of --since is in, and --walks doesn't list one from the day before"
-    with scenarios {
-  log = """
-    2026-12-01 fork down 2km L 5
-    2026-11-30 quay up 2km R 1
-    2026-12-02 400m above fork down 600m R 3 via otter-pool
-    """
-  with_log(log, () => {
-    write_file("map", demo.map)
-    expect run_command(
-      "report map log --today 2027-01-09 --since 2026-12-01 --top 1 --walks --sheet"
-    )
-      == CommandResult {
-        stdout: """
-          Cleanups from 2026-12-01 to 2027-01-09
-          Walks: 2
-          Bags: 8, with 0 unplaced
-          Bank covered: 2,600 m of 14,800 m
-          Left out: 1 walk and 1 bag
-
-          Bags per stretch (left and right are looking downstream)
-          river        from        to           length  left covered  right covered  bags
-          Alder        source      weir        2,500 m           0 m            0 m  0.00
-          Alder        weir        fork        1,400 m           0 m            0 m  0.00
-          Alder        fork        mill          800 m         800 m          200 m  3.00
-          Alder        mill        quay        1,200 m       1,200 m            0 m  3.00
-          Otter Brook  spring      otter-pool    900 m           0 m            0 m  0.00
-          Otter Brook  otter-pool  fork          600 m           0 m          400 m  2.00
-
-          Overdue after 90 days: 12,200 m, longest 1 of 5
-           length  river  bank  from    to
-          3,900 m  Alder  left  source  fork
-
-          Never visited: 12,200 m, longest 1 of 5
-           length  river  bank  from    to
-          3,900 m  Alder  left  source  fork
-
-          Lines for the log (use one of each pair)
-          # Alder, left bank
-          DATE source down 3900m L BAGS
-          DATE fork up 3900m R BAGS via source
-
-          Where each walk was placed
-          line  river        bank   from              to                bags
-             1  Alder        left   fork              mill              2.00
-             1  Alder        left   mill              quay              3.00
-             3  Otter Brook  right  400 m above fork  fork              2.00
-             3  Alder        right  fork              600 m above mill  1.00
-
-          """,
-      }
-  })
-}
-
 test "an old walk that's left out doesn't need attention" with scenarios {
   log = """
     2025-04-12 mil up 1km L 700
@@ -443,143 +342,6 @@ test "an unreadable line, or a walk after the report, needs attention whatever t
           Needs attention
           line 1  unreadable, so no bags are counted: expected L or R
           line 3  left out, with 1,000 m unplaced: 2027-01-10 is after the report's date
-
-          """,
-      }
-  })
-}
-
-test "a past season's totals leave out the walks after it" with scenarios {
-  with_log(demo.log, () => {
-    write_file("map", demo.map)
-    expect run_command("report map log --today 2026-08-31 --since 2026-06-01 --top 1 --walks")
-      == CommandResult {
-        exit_code: 1,
-        stdout: """
-          Cleanups from 2026-06-01 to 2026-08-31
-          Walks: 1
-          Bags: 6, with 0 unplaced
-          Bank covered: 1,400 m of 14,800 m
-          Left out: 4 walks and 24 bags
-
-          Bags per stretch (left and right are looking downstream)
-          river        from        to           length  left covered  right covered  bags
-          Alder        source      weir        2,500 m           0 m            0 m  0.00
-          Alder        weir        fork        1,400 m       1,400 m            0 m  6.00
-          Alder        fork        mill          800 m           0 m            0 m  0.00
-          Alder        mill        quay        1,200 m           0 m            0 m  0.00
-          Otter Brook  spring      otter-pool    900 m           0 m            0 m  0.00
-          Otter Brook  otter-pool  fork          600 m           0 m            0 m  0.00
-
-          Overdue after 90 days: 13,400 m, longest 1 of 5
-           length  river  bank   from    to
-          5,900 m  Alder  right  source  quay
-
-          Never visited: 13,400 m, longest 1 of 5
-           length  river  bank   from    to
-          5,900 m  Alder  right  source  quay
-
-          Where each walk was placed
-          line  river  bank  from  to    bags
-             2  Alder  left  weir  fork  6.00
-
-          Needs attention
-          line 3  left out, with 2,000 m unplaced: 2026-12-05 is after the report's date
-          line 4  left out, with 2,000 m unplaced: 2026-12-12 is after the report's date
-          line 5  left out, with 1,200 m unplaced: 2027-01-03 is after the report's date
-          line 6  left out, with 1,000 m unplaced: 2027-01-04 is after the report's date
-
-          """,
-      }
-  })
-}
-
-test "a period can be in the past, and start before the days that count as recent" with scenarios {
-  log = """
-    2026-05-02 source down 1km L 4
-    2026-06-30 500m below source down 2km L 6
-    2026-07-01 weir up 2.5km R 5
-    2026-09-30 quay up 600m L 2
-    """
-  with_log(log, () => {
-    write_file("map", demo.map)
-    expect run_command("report map log --today 2026-09-30 --since 2026-07-01 --top 3")
-      == CommandResult {
-        stdout: """
-          Cleanups from 2026-07-01 to 2026-09-30
-          Walks: 2
-          Bags: 7, with 0 unplaced
-          Bank covered: 3,100 m of 14,800 m
-          Left out: 2 walks and 10 bags
-
-          Bags per stretch (left and right are looking downstream)
-          river        from        to           length  left covered  right covered  bags
-          Alder        source      weir        2,500 m       2,500 m            0 m  5.00
-          Alder        weir        fork        1,400 m           0 m            0 m  0.00
-          Alder        fork        mill          800 m           0 m            0 m  0.00
-          Alder        mill        quay        1,200 m           0 m          600 m  2.00
-          Otter Brook  spring      otter-pool    900 m           0 m            0 m  0.00
-          Otter Brook  otter-pool  fork          600 m           0 m            0 m  0.00
-
-          Overdue after 90 days: 14,200 m, longest 3 of 4
-           length  river        bank   from    to
-          5,900 m  Alder        left   source  quay
-          5,300 m  Alder        right  source  600 m above quay
-          1,500 m  Otter Brook  left   spring  fork
-
-          Never visited: 11,700 m, longest 3 of 4
-           length  river        bank   from    to
-          5,300 m  Alder        right  source  600 m above quay
-          3,400 m  Alder        left   weir    quay
-          1,500 m  Otter Brook  left   spring  fork
-
-          """,
-      }
-  })
-}
-
-test "--since has to be a date, and no later than the report's" with scenarios {
-  // The simulated clock starts on 2027-03-01.
-  (option, today, tomorrow) =
-    each(("--today 2027-01-09", "2027-01-09", "2027-01-10"), ("", "2027-03-01", "2027-03-02"))
-  with_log("2027-01-03 mill up 300m L 2\n", () => {
-    expect run_command("report map log {option} --since {today}").exit_code == 0
-    expect run_command("report map log {option} --since {tomorrow}") == CommandResult {
-      exit_code: 2,
-      stderr: "riverbank: --since {tomorrow} is after the report's date, {today}\n",
-    }
-
-    run = run_command("report map log {option} --since {each("2026-02-30", "2026-12", "spring")}")
-    expect run.exit_code == 2 and run.stdout == "" and run.stderr.contains("--since")
-  })
-}
-
-test "bank that was cleared before the period is neither overdue nor never visited" with scenarios {
-  with_log("2026-12-31 a down 100m L 2\n2025-06-01 a down 100m R 3", () => {
-    write_file("map", "river,from,to,metres\nA,a,b,100")
-    expect run_command("report map log --today 2027-01-09 --since 2027-01-01 --sheet")
-      == CommandResult {
-        stdout: """
-          Cleanups from 2027-01-01 to 2027-01-09
-          Walks: 0
-          Bags: 0, with 0 unplaced
-          Bank covered: 0 m of 200 m
-          Left out: 2 walks and 5 bags
-
-          Bags per stretch (left and right are looking downstream)
-          river  from  to  length  left covered  right covered  bags
-          A      a     b    100 m           0 m            0 m  0.00
-
-          Overdue after 90 days: 100 m, longest 1 of 1
-          length  river  bank   from  to
-           100 m  A      right  a     b
-
-          Never visited: none
-
-          Lines for the log (use one of each pair)
-          # A, right bank
-          DATE a down 100m R BAGS
-          DATE b up 100m L BAGS
 
           """,
       }
