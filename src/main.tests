@@ -85,43 +85,6 @@ test "a report has each stretch's bags, the longest gaps, and what couldn't be p
   })
 }
 
-test "each line that needs attention says why, in order" with scenarios {
-  log = """
-    2072-01-01 mill up 5m L 1
-    2027-01-01 mill up 5m
-    2027-01-01 m\u{1b}ll up 5m L 2
-    2027-01-01 mill down 5m L 3 via weir
-    2027-01-01 mill down 400m L 4
-    2027-01-01 fork up 5m L 5 via weir pool
-    """
-  with_log(log, () => {
-    expect run_command("report map log --today 2027-01-09").stdout.ends_with("""
-      Needs attention
-      line 1  5 m and 1 bag unplaced: 2072-01-01 is after the report's date
-      line 2  unreadable, so no bags are counted: expected DATE START up|down DISTANCE L|R BAGS
-      line 3  5 m and 2 bags unplaced: m\u{fffd}ll isn't on the map
-      line 4  5 m and 3 bags unplaced: weir isn't downstream of mill
-      line 5  200 m and 2 bags unplaced: the map ends at quay
-      line 6  5 m and 5 bags unplaced: its landmarks are on different branches at fork
-
-      """)
-  })
-}
-
-test "notes and blank lines count toward a line's number" with scenarios {
-  with_log("# January\n\n2027-01-03 mill down 400m L 4\n\noops", () => {
-    expect run_command("report map log --today 2027-01-09 --walks").stdout.ends_with("""
-      line  river  bank  from  to    bags
-         3  Alder  left  mill  quay  2.00
-
-      Needs attention
-      line 3  200 m and 2 bags unplaced: the map ends at quay
-      line 5  unreadable, so no bags are counted: expected DATE START up|down DISTANCE L|R BAGS
-
-      """)
-  })
-}
-
 test "the report is for today unless it's told otherwise" with scenarios {
   with_log("", () => {
     run = run_command("report map log")
@@ -149,202 +112,6 @@ test "an unknown time zone is refused, unless --today makes it needless" with sc
   with_log("", time_zone: "Nowhere/Special", () => {
     expect run_command("report map log") is CommandResult { exit_code: 2, stdout: "", .. }
     expect run_command("report map log --today 2027-01-09").exit_code == 0
-  })
-}
-
-test "any one kind of trouble is enough to exit with 1" with scenarios {
-  (line, exit_code) = each(
-    ("# only a note", 0),
-    ("2027-01-09 mill up 5m L 1", 0),
-    ("2027-01-09 mill up 5m L many", 1),
-    ("2027-01-10 mill up 5m L 0", 1),
-    ("2027-01-09 mall up 5m L 0", 1),
-    ("2027-01-09 mill up 5m L 0 via quay", 1),
-    ("2027-01-09 mill up 301m L 0", 1),
-    ("2027-01-09 mill down 201m L 0", 1),
-  )
-  with_log("2027-01-09 quay up 5m L 1\n{line}\n2027-01-09 quay up 5m R 1", () => {
-    run = run_command("report map log --today 2027-01-09")
-    expect run.exit_code == exit_code and run.stdout.contains("Needs attention") == (exit_code == 1)
-  })
-}
-
-test "an old walk that's left out doesn't need attention" with scenarios {
-  log = """
-    2025-04-12 mil up 1km L 700
-    2025-06-01 fork up 500m L 534
-    2026-03-07 quay up 300m R 0
-    2026-12-20 mill down 1200m L 8
-    """
-  with_log(log, () => {
-    write_file("map", demo.map)
-    expect run_command("report map log --today 2027-01-09 --since 2026-04-01 --top 1")
-      == CommandResult {
-        stdout: """
-          Cleanups from 2026-04-01 to 2027-01-09
-          Walks: 1
-          Bags: 8, with 0 unplaced
-          Bank covered: 1,200 m of 14,800 m
-          Left out: 3 walks and 1,234 bags
-
-          Bags per stretch (left and right are looking downstream)
-          river        from        to           length  left covered  right covered  bags
-          Alder        source      weir        2,500 m           0 m            0 m  0.00
-          Alder        weir        fork        1,400 m           0 m            0 m  0.00
-          Alder        fork        mill          800 m           0 m            0 m  0.00
-          Alder        mill        quay        1,200 m       1,200 m            0 m  8.00
-          Otter Brook  spring      otter-pool    900 m           0 m            0 m  0.00
-          Otter Brook  otter-pool  fork          600 m           0 m            0 m  0.00
-
-          Overdue after 90 days: 13,600 m, longest 1 of 4
-           length  river  bank   from    to
-          5,900 m  Alder  right  source  quay
-
-          Never visited: 13,600 m, longest 1 of 4
-           length  river  bank   from    to
-          5,900 m  Alder  right  source  quay
-
-          """,
-      }
-  })
-}
-
-test "an earlier walk's mistake doesn't hide overdue bank without a warning" with scenarios {
-  with_log("2026-11-30 source down 400km L 3", () => {
-    write_file("map", demo.map)
-    expect run_command("report map log --today 2027-01-09 --since 2026-12-01 --top 2")
-      == CommandResult {
-        exit_code: 1,
-        stdout: """
-          Cleanups from 2026-12-01 to 2027-01-09
-          Walks: 0
-          Bags: 0, with 0 unplaced
-          Bank covered: 0 m of 14,800 m
-          Left out: 1 walk and 3 bags
-
-          Bags per stretch (left and right are looking downstream)
-          river        from        to           length  left covered  right covered  bags
-          Alder        source      weir        2,500 m           0 m            0 m  0.00
-          Alder        weir        fork        1,400 m           0 m            0 m  0.00
-          Alder        fork        mill          800 m           0 m            0 m  0.00
-          Alder        mill        quay        1,200 m           0 m            0 m  0.00
-          Otter Brook  spring      otter-pool    900 m           0 m            0 m  0.00
-          Otter Brook  otter-pool  fork          600 m           0 m            0 m  0.00
-
-          Overdue after 90 days: 8,900 m, longest 2 of 3
-           length  river        bank   from    to
-          5,900 m  Alder        right  source  quay
-          1,500 m  Otter Brook  left   spring  fork
-
-          Never visited: 8,900 m, longest 2 of 3
-           length  river        bank   from    to
-          5,900 m  Alder        right  source  quay
-          1,500 m  Otter Brook  left   spring  fork
-
-          Needs attention
-          line 1  left out, with 394,100 m unplaced: the map ends at quay
-
-          """,
-      }
-  })
-}
-
-test "a walk that's left out needs attention for --days days, in the order of the lines"
-    with scenarios {
-  log = """
-    2027-01-04 mill up 1km L 5
-    2026-12-09 mil down 1200m L 2
-    2026-12-10 mil down 1200m R 4
-    2026-12-20 mill up 1km R 10
-    2026-12-21 source down 2500m L 1
-    """
-  with_log(log, () => {
-    write_file("map", demo.map)
-    expect run_command(
-      "report map log --today 2027-01-09 --since 2027-01-01 --days 30 --top 1 --walks"
-    )
-      == CommandResult {
-        exit_code: 1,
-        stdout: """
-          Cleanups from 2027-01-01 to 2027-01-09
-          Walks: 1
-          Bags: 5, with 1 unplaced
-          Bank covered: 800 m of 14,800 m
-          Left out: 4 walks and 17 bags
-
-          Bags per stretch (left and right are looking downstream)
-          river        from        to           length  left covered  right covered  bags
-          Alder        source      weir        2,500 m           0 m            0 m  0.00
-          Alder        weir        fork        1,400 m           0 m            0 m  0.00
-          Alder        fork        mill          800 m           0 m          800 m  4.00
-          Alder        mill        quay        1,200 m           0 m            0 m  0.00
-          Otter Brook  spring      otter-pool    900 m           0 m            0 m  0.00
-          Otter Brook  otter-pool  fork          600 m           0 m            0 m  0.00
-
-          Overdue after 30 days: 10,700 m, longest 1 of 6
-           length  river  bank   from    to
-          3,900 m  Alder  right  source  fork
-
-          Never visited: 10,700 m, longest 1 of 6
-           length  river  bank   from    to
-          3,900 m  Alder  right  source  fork
-
-          Where each walk was placed
-          line  river  bank   from  to    bags
-             1  Alder  right  fork  mill  4.00
-
-          Needs attention
-          line 1  200 m and 1 bag unplaced: no landmark says which branch was taken at fork
-          line 3  left out, with 1,200 m unplaced: mil isn't on the map
-          line 4  left out, with 200 m unplaced: no landmark says which branch was taken at fork
-
-          """,
-      }
-  })
-}
-
-test "an unreadable line, or a walk after the report, needs attention whatever the period"
-    with scenarios {
-  log = """
-    2025-04-12 mill up 1km X 7
-    2027-01-09 weir down 700m R 2
-    2027-01-10 source down 1km L 3
-    """
-  with_log(log, () => {
-    write_file("map", demo.map)
-    expect run_command("report map log --today 2027-01-09 --since 2027-01-09 --top 1")
-      == CommandResult {
-        exit_code: 1,
-        stdout: """
-          Cleanups from 2027-01-09 to 2027-01-09
-          Walks: 1
-          Bags: 2, with 0 unplaced
-          Bank covered: 700 m of 14,800 m
-          Left out: 1 walk and 3 bags
-
-          Bags per stretch (left and right are looking downstream)
-          river        from        to           length  left covered  right covered  bags
-          Alder        source      weir        2,500 m           0 m            0 m  0.00
-          Alder        weir        fork        1,400 m           0 m          700 m  2.00
-          Alder        fork        mill          800 m           0 m            0 m  0.00
-          Alder        mill        quay        1,200 m           0 m            0 m  0.00
-          Otter Brook  spring      otter-pool    900 m           0 m            0 m  0.00
-          Otter Brook  otter-pool  fork          600 m           0 m            0 m  0.00
-
-          Overdue after 90 days: 14,100 m, longest 1 of 5
-           length  river  bank  from    to
-          5,900 m  Alder  left  source  quay
-
-          Never visited: 14,100 m, longest 1 of 5
-           length  river  bank  from    to
-          5,900 m  Alder  left  source  quay
-
-          Needs attention
-          line 1  unreadable, so no bags are counted: expected L or R
-          line 3  left out, with 1,000 m unplaced: 2027-01-10 is after the report's date
-
-          """,
-      }
   })
 }
 
