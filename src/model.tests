@@ -1,5 +1,6 @@
 // A slow model that steps along the bank a metre at a time, on small generated rivers. It uses none
-// of the program's code. A survey is compared with it here, and whole reports in main.tests.
+// of the program's code. A survey is compared with it here, and whole reports in
+// end_to_end/whole_report.tests.
 import time
 import ./overdue
 import ./placement { Bank }
