@@ -108,3 +108,27 @@ test "an unreadable line, or a walk after the report, needs attention whatever t
     """
   expect run == saved_report("left-out-future", exit_code: 1)
 }
+
+test "unreadable lines, the period's walks and those left out are listed in the log's order"
+    with scenarios {
+  log = """
+    2026-12-20 400m above fork down 600m L 3
+    2027-01-03 mill down 1500m L 5
+    2027-01-04 mill up 300m L 2 to weir
+    2027-01-12 mil up 300m R 1
+    2026-10-11 weir up 3km R 6
+    2026-10-10 spring down 9km R 7
+    2027-01-05 fork up 100m L 1
+    """
+  run = report_on(demo.map, log, "--since 2027-01-01 --top 3")
+  expect section(run, "Needs attention") == """
+    Needs attention
+    line 1  left out, with 600 m unplaced: its start can't be found: no landmark says which branch was taken at fork
+    line 2  300 m and 1 bag unplaced: the map ends at quay
+    line 3  unreadable, so no bags are counted: only 'via' and landmarks may follow the bags
+    line 4  left out, with 300 m unplaced: 2027-01-12 is after the report's date
+    line 5  left out, with 500 m unplaced: the map ends at source
+    line 7  100 m and 1 bag unplaced: no landmark says which branch was taken at fork
+    """
+  expect run == saved_report("every-kind-of-problem", exit_code: 1)
+}

@@ -95,3 +95,54 @@ test "other numbers can follow a stretch's length" with scenarios {
   expect run.stdout.contains("Bank covered: 900 m of 1,802 m\n")
   expect run == saved_report("numbers-after-lengths", exit_code: 0)
 }
+
+test "a spreadsheet's map is read, and its rows order the rivers that are equally near a mouth"
+    with scenarios {
+  map = "\u{feff}height,to,from,river,metres\r\n"
+    + "120,meet,tarn,Teal Beck,300\r\n"
+    + ",,,,\r\n"
+    + "105,quay,meet,Alder,200\r\n"
+    + "110,MEET,weir,ALDER,100\r\n"
+    + "115, meet ,pipe,Reed Drain,300\r\n"
+  run = report_on(map, "2027-01-08 100m above meet up 200m R 2 via pipe\n", "--top 6 --sheet")
+  expect section(run, "Bags per") == """
+    Bags per stretch (left and right are looking downstream)
+    river       from  to    length  left covered  right covered  bags
+    Alder       weir  meet   100 m           0 m            0 m  0.00
+    Alder       meet  quay   200 m           0 m            0 m  0.00
+    Teal Beck   tarn  meet   300 m           0 m            0 m  0.00
+    Reed Drain  pipe  meet   300 m         200 m            0 m  2.00
+    """
+  expect run == saved_report("spreadsheet-map", exit_code: 0)
+}
+
+test "a line break is reported before a bad cell in an earlier row" with scenarios {
+  map = """
+    river,from,to,metres,notes
+    Alder,mill,quay,0,
+    Alder,fork,mill,800,"steep
+    and muddy"
+
+    """
+  expect report_on(map, "2027-01-04 quay up 500m L 4\n")
+    == refusal("map: notes: can't have a line break (is there a stray quote?), on line 3")
+}
+
+test "two main branches are reported before the number of mouths" with scenarios {
+  map = """
+    river,from,to,metres
+    Alder,fork,quay,800
+    Alder,weir,fork,1400
+    ALDER,spring,fork,900
+    Birch Beck,tarn,beach,500
+
+    """
+  expect report_on(map, "2027-01-04 quay up 500m L 4\n")
+    == refusal("map: two branches at fork are both called Alder")
+}
+
+test "the number of mouths is reported before a thousands comma" with scenarios {
+  map = "river,from,to,metres,notes\nAlder,mill,quay,1,200\nAlder,fork,mil,800,\n"
+  expect report_on(map, "2027-01-04 quay up 500m L 4\n")
+    == refusal("map: the map has 2 mouths (quay, mil), but --mouths is 1")
+}

@@ -128,3 +128,26 @@ test "from a measured start, a walk still needs evidence at a fork and a via on 
     """
   expect run == saved_report("measured-start-then-snag", exit_code: 1)
 }
+
+test "the reason for a bad via depends on whether the start is measured" with scenarios {
+  log = """
+    2027-01-02 mill up 100m L 1 via quay wier
+    2027-01-02 100m above mill up 100m L 2 via quay wier
+    2027-01-03 mill up 100m L 3 via wier quay
+    2027-01-03 900m above mill up 100m L 4 via quay
+    2027-01-04 mill down 100m L 5 via mill quay
+    2027-01-04 mill down 100m R 6 via fork
+    2027-01-05 mill up 1km L 5 via weir spring
+    """
+  run = report_on(demo.map, log, "--top 1 --walks")
+  expect section(run, "Needs attention") == """
+    Needs attention
+    line 1  100 m and 1 bag unplaced: quay isn't upstream of mill
+    line 2  100 m and 2 bags unplaced: wier isn't on the map
+    line 3  100 m and 3 bags unplaced: wier isn't on the map
+    line 4  100 m and 4 bags unplaced: its start can't be found: no landmark says which branch was taken at fork
+    line 6  100 m and 6 bags unplaced: fork isn't downstream of mill
+    line 7  200 m and 1 bag unplaced: its landmarks are on different branches at fork
+    """
+  expect run == saved_report("bad-vias", exit_code: 1)
+}

@@ -102,3 +102,20 @@ test "--since has to be a date, and no later than the report's" with scenarios {
     expect run.exit_code == 2 and run.stdout == "" and run.stderr.contains("--since")
   })
 }
+
+test "without --since, a walk after the report's date is counted, as unplaced" with scenarios {
+  log = "\u{feff}# summer\r2026-08-30 weir down 1.4km L 6\r2026-08-31 quay up 2km L 9\r\r"
+    + "2026-09-01 mill up 1km R 5\r"
+  run = report_on(demo.map, log, "--days 0 --top 2", today: "2026-08-31")
+  expect section(run, "Cleanups") == """
+    Cleanups up to 2026-08-31
+    Walks: 3
+    Bags: 20, with 5 unplaced
+    Bank covered: 3,400 m of 14,800 m
+    """
+  expect section(run, "Needs attention") == """
+    Needs attention
+    line 5  1,000 m and 5 bags unplaced: 2026-09-01 is after the report's date
+    """
+  expect run == saved_report("looking-back", exit_code: 1)
+}

@@ -68,3 +68,16 @@ test "with nothing overdue, there's no sheet" with scenarios {
   expect run.stdout.ends_with("Overdue after 90 days: none\n\nNever visited: none\n")
   expect run == saved_report("nothing-overdue", exit_code: 0)
 }
+
+test "a length of a million kilometres gets only its note" with scenarios {
+  map = "river,from,to,metres\nAlder,source,mill,999999999\nAlder,mill,quay,1\n"
+  run = report_on(map, "2027-01-08 quay up 1m R 1\n", "--sheet")
+  expect section(run, "Lines for") == """
+    Lines for the log (use one of each pair)
+    # Alder, right bank
+    # Alder, left bank
+    DATE source down 999999999m L BAGS
+    DATE mill up 999999999m R BAGS
+    """
+  expect run == saved_report("too-long-for-the-log", exit_code: 0)
+}
