@@ -1,6 +1,9 @@
 import ./sample
 
-fn read_rows(rows: Str, mouths: Int = 1) -> Network { read("river,from,to,metres\n{rows}", mouths) }
+// Reads a map from its rows alone, under the usual headings.
+pub fn read_rows(rows: Str, mouths: Int = 1) -> Network {
+  read("river,from,to,metres\n{rows}", mouths)
+}
 
 fn Network.flows(self, from: Str, to: Str) -> Bool {
   @is_at_or_above(@find(from) else panic("no {from}"), @find(to) else panic("no {to}"))

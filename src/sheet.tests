@@ -1,10 +1,10 @@
 import ./model { Reach, ReachCount, World }
-import ./river_map
+import ./river_map { read_rows }
 import ./sample { today }
 
 // The lines for part of the left bank of the map's lowest river.
 fn lines_on(rows: Str, from: Int, to: Int) -> Text {
-  network = river_map.read("river,from,to,metres\n{rows}", mouths: 1)
+  network = read_rows(rows)
   lines_for(network, rivers.list(network)[0], Gap {
     river: 0,
     bank: :left,
@@ -44,7 +44,7 @@ test "a line is placed, whatever its landmarks are called" {
   rows = "A,f,m,10\nA,{name},f,10\nB,x,f,10\nA,s,{name},10"
   (from, to) = each((0, 20), (5, 15), (20, 25), (25, 30))
   log = lines_on(rows, from, to).replace("DATE", "{today}").replace("BAGS", "1")
-  network = river_map.read("river,from,to,metres\n{rows}", mouths: 1)
+  network = read_rows(rows)
   entries = shorthand.read(log).filter_map(line => line.entry())
   [down, up] = entries.map(entry => placement.place(network, entry, today)) else panic("a pair")
   expect down.snag is none and down == up

@@ -1,4 +1,4 @@
-import ./river_map
+import ./river_map { read_rows }
 import ./sample { river, stretch_below, today }
 
 fn surveyed(walks: [Str]) -> Survey {
@@ -21,7 +21,7 @@ test "bags are shared by distance, and an odd hundredth goes to the largest rema
 }
 
 test "a tied hundredth goes to the lower stretch, whichever way it was walked" {
-  network = river_map.read("river,from,to,metres\nA,a,b,1\nA,b,c,7", mouths: 1)
+  network = read_rows("A,a,b,1\nA,b,c,7")
   lines = shorthand.read("{today} {each("c up 8m L 1", "a down 8m R 1")}")
   expect Survey.of(network, lines, today).tallies.map(tally => tally.bags) == [0.88, 0.12]
 }

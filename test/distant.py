@@ -1,32 +1,23 @@
 #!/usr/bin/env python3
 """Checks that the built program, $PROGRAM, is about as quick wherever a walk's landmarks are."""
 
-import os
 import resource
-import subprocess
 
-FORKS = 10_000
+from long_river import FORKS, report, write_map
+
 STARTS = list(range(7_000, 9_000)) * 10
 
-# One long river, with a tributary at every landmark but its mouth.
-with open("map.csv", "w") as rows:
-    print("river,from,to,metres", file=rows)
-    for n in range(1, FORKS + 1):
-        print(f"Main,m{n},m{n - 1},100\nBrook {n},b{n},m{n},100", file=rows)
+write_map()
 
 
-def report(walks):
+def timed_report(walks):
     """Returns the report on these walks, and the processor time that it took."""
     with open("log", "w") as log:
         log.writelines(f"2027-01-02 {walk}\n" for walk in walks)
     before = resource.getrusage(resource.RUSAGE_CHILDREN)
-    run = subprocess.run(
-        [os.environ["PROGRAM"], "report", "map.csv", "log", "--today", "2027-01-09"],
-        check=True,
-        stdout=subprocess.PIPE,
-    )
+    printed = report()
     after = resource.getrusage(resource.RUSAGE_CHILDREN)
-    return run.stdout, after.ru_utime + after.ru_stime - before.ru_utime - before.ru_stime
+    return printed, after.ru_utime + after.ru_stime - before.ru_utime - before.ru_stime
 
 
 def walks(above="m{end}", below="m{start}", along="m1500"):
@@ -37,7 +28,7 @@ def walks(above="m{end}", below="m{start}", along="m1500"):
     yield f"m0 up 150km L 1 via {along}"
 
 
-expected, usual_seconds = report(walks())
+expected, usual_seconds = timed_report(walks())
 too_slow = []
 for name, same_walks in {
     "heading for the source": walks(above=f"m{FORKS}"),
@@ -45,7 +36,7 @@ for name, same_walks in {
     "heading for the mouth": walks(below="m3 m2 m1 m0"),
     "naming every landmark passed": walks(along=" ".join(f"m{n}" for n in range(1, 1501))),
 }.items():
-    found, seconds = report(same_walks)
+    found, seconds = timed_report(same_walks)
     assert found == expected, name
     if seconds > 10 * usual_seconds:
         too_slow.append(f"{name}: {seconds:.1f} s against {usual_seconds:.1f} s")
