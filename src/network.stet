@@ -65,13 +65,16 @@ pub type Network {
 
 pub fn Network.new() -> Network { Network {} }
 
-// Adds the lowest landmark of a river system.
-pub fn Network.add_mouth(edit self, name: Str) -> LandmarkId {
+// Adds a landmark that no stretch joins yet.
+fn Network.add_landmark(edit self, name: Str) -> LandmarkId {
   @landmarks.push(Landmark { name })
   id = LandmarkId.at(@landmarks, @landmarks.size - 1)
   @by_name[name_key(name)] = id
   id
 }
+
+// Adds the lowest landmark of a river system.
+pub fn Network.add_mouth(edit self, name: Str) -> LandmarkId { @add_landmark(name) }
 
 fn Network.shortcut_from(self, at: LandmarkId) -> Shortcut? {
   @stretches[try @landmarks[at].outflow].shortcut
@@ -100,7 +103,7 @@ pub fn Network.add_above(
   require Int(bottom) < @landmarks.size
 
   shortcut = @shortcut_through(bottom)
-  top = @add_mouth(name)
+  top = @add_landmark(name)
   @stretches.push(Stretch { river, top, bottom, metres, shortcut })
   id = StretchId.at(@stretches, @stretches.size - 1)
   @landmarks[top].outflow = id

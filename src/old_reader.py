@@ -1,7 +1,7 @@
 """The Python side of old_reader.stet."""
 
 import cleanup_log
-from stet import Entry, Hand, Heading, Offset, OldLine, Side
+from stet import Direction, Entry, Hand, Heading, Offset, OldLine
 
 
 def convert(found):
@@ -10,7 +10,7 @@ def convert(found):
     return Entry(
         date=found.date,
         start=found.start,
-        offset=found.offset and Offset(found.offset.metres, Side(found.offset.side)),
+        offset=found.offset and Offset(found.offset.metres, Direction(found.offset.side)),
         heading=Heading(found.heading),
         metres=found.metres,
         hand=Hand(found.hand),

@@ -47,7 +47,7 @@ pub spec fn mentioned(network: Network, names: [Text]) -> [LandmarkId] {
 pub spec fn start_of(network: Network, entry: Entry) -> Point? {
   origin = Point { landmark: try network.find(entry.start) }
   offset = entry.offset else return origin
-  match offset.side {
+  match offset.direction {
     :above => point_above(network, origin, offset.metres, mentioned(network, entry.via))
     :below => point_below(network, origin, offset.metres)
   }
@@ -66,7 +66,7 @@ spec fn is_on_way(
     or (landmark != start.landmark and flows_to(network, start.landmark, landmark))
   is_ahead = if entry.heading is :up { is_upstream } else { is_downstream }
   offset = entry.offset else return is_ahead
-  is_ahead or match offset.side {
+  is_ahead or match offset.direction {
     :below => is_upstream and flows_to(network, origin, landmark)
     :above => (is_downstream and flows_to(network, landmark, origin))
       or (is_upstream and any piece in below(network, start, offset.metres) {
@@ -128,7 +128,7 @@ fn measure_start(
     start_of(network, entry) == result.0 and result.1 == mentioned(network, entry.via)
   }
 
-  claim if succeeds and offset.side is :above {
+  claim if succeeds and offset.direction is :above {
     point_below(network, result.0, offset.metres) == Point { landmark: origin }
       and every piece in below(network, result.0, offset.metres) {
         has_evidence(network, piece.stretch, result.1)
@@ -138,7 +138,7 @@ fn measure_start(
   claim succeeds == fits_map(network, entry)
 
   via = entry.via.map(name => find_landmark(network, name))
-  measured = match offset.side {
+  measured = match offset.direction {
     :above => routes.upstream(network, Point { landmark: origin }, offset.metres, via)
     :below => routes.downstream(network, Point { landmark: origin }, offset.metres)
   }
@@ -147,10 +147,10 @@ fn measure_start(
   start = measured.end
 
   // Someone who walks down a branch may have to name a landmark behind them to say which it is.
-  took_branch =
-    offset.side is :above and measured.pieces.any(piece => routes.is_branch(network, piece.stretch))
+  took_branch = offset.direction is :above
+    and measured.pieces.any(piece => routes.is_branch(network, piece.stretch))
   prove via.size == entry.via.size and every at, name in entry.via { network.find(name) == via[at] }
-  prove if offset.side is :above {
+  prove if offset.direction is :above {
     took_branch
       == any piece in below(network, start, offset.metres) { is_fork_below(network, piece.stretch) }
   }
@@ -160,7 +160,7 @@ fn measure_start(
     is_downstream = network.is_at_or_above(start.landmark, landmark)
       and (landmark != start.landmark or start.metres_below == 0)
     is_ahead = if entry.heading is :up { is_upstream } else { is_downstream }
-    was_measured_past = match offset.side {
+    was_measured_past = match offset.direction {
       :above => is_downstream and network.is_at_or_above(landmark, origin)
       :below => is_upstream and network.is_at_or_above(origin, landmark)
     }
@@ -211,7 +211,7 @@ pub fn place(network: Network, entry: Entry, today: time.Date) -> Placement {
   claim if not result.pieces.is_empty() and entry.offset is some(offset) {
     network.find(entry.start) is some(landmark)
       and start_of(network, entry) is some(start)
-      and match offset.side {
+      and match offset.direction {
         :below => point_below(network, Point { landmark }, offset.metres) == start
         :above => point_below(network, start, offset.metres) == Point { landmark }
           and every piece in below(network, start, offset.metres) {

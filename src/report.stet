@@ -132,7 +132,7 @@ fn walk_table(network: Network, survey: Survey) -> Text {
 
 fn describe_start(entry: Entry) -> Text {
   offset = entry.offset else return entry.start
-  "{metres(offset.metres)} {offset.side.name} {entry.start}"
+  "{metres(offset.metres)} {offset.direction.name} {entry.start}"
 }
 
 fn describe_stop(network: Network, stop: Stop) -> Text {

@@ -4,7 +4,7 @@ part of sheet
 // The entry says what the template does, with any date and bags.
 spec fn Template.is_filled_in(self, network: Network, entry: Entry) -> Bool {
   is_same_offset = match entry.offset {
-    some(offset) => offset.side is :above and offset.metres == @start.metres_above
+    some(offset) => offset.direction is :above and offset.metres == @start.metres_above
     none => @start.metres_above == 0
   }
 

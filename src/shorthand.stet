@@ -14,8 +14,8 @@ pub type Heading = up | down
 // The walker's own left or right, which depends on their heading.
 pub type Hand = left | right
 
-pub type Side = above | below
-pub data Offset { metres: Distance, side: Side }
+pub type Direction = above | below
+pub data Offset { metres: Distance, direction: Direction }
 
 pub data Entry {
   date: time.Date,
@@ -31,7 +31,7 @@ pub data Entry {
 pub fn Entry.shorthand(self) -> Text {
   via = if @via.is_empty() { "" } else { " via {@via.join(" ")}" }
   start = if @offset is some(offset) {
-    "{offset.metres}m {offset.side.name} {@start}"
+    "{offset.metres}m {offset.direction.name} {@start}"
   } else {
     @start
   }
@@ -78,7 +78,7 @@ fn parse_date(word: Str) -> time.Date? {
   if date.year == 0 { none } else { date }
 }
 
-table parse_side(word: Str) -> Side? {
+table parse_direction(word: Str) -> Direction? {
   "above" => :above
   "below" => :below
   else    => none
@@ -102,20 +102,23 @@ fn parse_via(words: [Str]) -> List<Text>? {
   words[1..].map(word => "{word}")
 }
 
-fn parse_offset(distance: Str, side: Side) -> Offset {
-  Offset { metres: parse_distance(distance.lower_ascii()) else fail Mistake.bad_distance, side }
+fn parse_offset(distance: Str, direction: Direction) -> Offset {
+  Offset {
+    metres: parse_distance(distance.lower_ascii()) else fail Mistake.bad_distance,
+    direction,
+  }
 }
 
 fn parse_entry(shorthand: Str) -> Entry {
   words = shorthand.words().list()
   [date, second, third, ..] = words else fail Mistake.too_short
-  side = parse_side(third.lower_ascii())
-  rest = words[if side is none { 1 } else { 3 }..]
+  direction = parse_direction(third.lower_ascii())
+  rest = words[if direction is none { 1 } else { 3 }..]
   [start, heading, distance, hand, bags, ..] = rest else fail Mistake.too_short
   Entry {
     date: parse_date(date) else fail Mistake.bad_date,
     start,
-    offset: if side is some(measured) { parse_offset(second, measured) } else { none },
+    offset: if direction is some(measured) { parse_offset(second, measured) } else { none },
     heading: parse_heading(heading.lower_ascii()) else fail Mistake.bad_heading,
     metres: parse_distance(distance.lower_ascii()) else fail Mistake.bad_distance,
     hand: parse_hand(hand.lower_ascii()) else fail Mistake.bad_hand,

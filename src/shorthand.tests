@@ -35,8 +35,8 @@ test "a mistake says which part is wrong" {
 
 test "a start is measured just if the third word is above or below" {
   (words, start, offset) = each(
-    ("400m above mill", "mill", some(Offset { metres: 400, side: :above })),
-    ("0.05KM BELOW below", "below", some(Offset { metres: 50, side: :below })),
+    ("400m above mill", "mill", some(Offset { metres: 400, direction: :above })),
+    ("0.05KM BELOW below", "below", some(Offset { metres: 50, direction: :below })),
     ("above", "above", none),
     ("300m", "300m", none),
   )

@@ -173,7 +173,7 @@ spec fn Survey.has_walk_for(self, line: Line) -> Bool {
   }
 }
 
-spec fn bags_on(line: Line) -> Litter {
+spec fn bags_logged(line: Line) -> Litter {
   if line.reading is :entry(entry) { Litter(entry.bags) } else { 0 }
 }
 
@@ -203,7 +203,7 @@ pub fn Survey.of(
   since: time.Date? = none,
 ) -> Survey {
   // Every bag counts exactly once: on a stretch, as unplaced, or as left out.
-  claim result.bags() == lines.sum(line => bags_on(line))
+  claim result.bags() == lines.sum(line => bags_logged(line))
 
   // A season's figures have no walk from outside the dates in its title, and miss none inside them.
   claim if since is some(first) {
@@ -230,7 +230,8 @@ pub fn Survey.of(
   period = since.map(first => Period { first, last: today })
   var survey = Survey { period, tallies: List.filled(network.stretches.size, Tally {}) }
   for at, line in lines {
-    invariant survey.period == period and survey.bags() == lines[..at].sum(done => bags_on(done))
+    invariant survey.period == period
+      and survey.bags() == lines[..at].sum(done => bags_logged(done))
     invariant survey.tallies.size == network.stretches.size and survey.is_on_map(network)
     invariant survey.walks.map(walk => walk.line()) == lines[..at].filter(
       done => done.reading is :entry(entry) and not is_outside(entry.date, period)
