@@ -1,9 +1,10 @@
 // Turns an entry's words into a bank and a route, or says what's wrong with them.
 import time
 import ./network { LandmarkId, Network, StretchId, flows_to }
+import ./points { Point }
 import ./routes {
-  Piece, Point, Stop, below, climbs_from, end_of_climb, has_evidence, is_impasse, is_on_map,
-  length_of, point_above, point_below,
+  Piece, Stop, below, climbs_from, end_of_climb, has_evidence, is_impasse, is_on_map, length_of,
+  point_above, point_below,
 }
 import ./shorthand { Entry, Hand, Heading, Offset }
 import ./spans { Span }

@@ -5,7 +5,8 @@ import ./findings { Findings }
 import ./network { Network, StretchId }
 import ./overdue { Gap, is_recent }
 import ./placement { Bank, Snag, place }
-import ./rivers { River, Spot }
+import ./points { WrittenPoint }
+import ./rivers { River }
 import ./routes { Stop, length_of }
 import ./sheet
 import ./shorthand { Entry, Line }
@@ -80,9 +81,9 @@ fn stretch_table(network: Network, all_rivers: [River], survey: Survey) -> Text 
     + unicode.format_table(rows, [:left, :left, :left, :right, :right, :right, :right])
 }
 
-fn describe_spot(network: Network, spot: Spot) -> Text {
-  name = network.landmarks[spot.landmark].name
-  if spot.metres_above == 0 { name } else { "{metres(spot.metres_above)} above {name}" }
+fn describe_point(network: Network, point: WrittenPoint) -> Text {
+  name = network.landmarks[point.landmark].name
+  if point.metres_above == 0 { name } else { "{metres(point.metres_above)} above {name}" }
 }
 
 fn gap_table(title: Str, network: Network, all_rivers: [River], gaps: [Gap], top: Int) -> Text {
@@ -95,8 +96,8 @@ fn gap_table(title: Str, network: Network, all_rivers: [River], gaps: [Gap], top
       metres(gap.span.metres()),
       river.name,
       gap.bank.name,
-      describe_spot(network, river.spot(network, gap.span.to)),
-      describe_spot(network, river.spot(network, gap.span.from)),
+      describe_point(network, river.written_point(network, gap.span.to)),
+      describe_point(network, river.written_point(network, gap.span.from)),
     ])
   }
 
@@ -119,8 +120,8 @@ fn walk_table(network: Network, survey: Survey) -> Text {
         "{walk.line_number}",
         stretch.river,
         walk.placement.bank.name,
-        describe_spot(network, Spot.on(stretch, piece.span.to)),
-        describe_spot(network, Spot.on(stretch, piece.span.from)),
+        describe_point(network, WrittenPoint.on(stretch, piece.span.to)),
+        describe_point(network, WrittenPoint.on(stretch, piece.span.from)),
         bags_in_column(walk.shares.placed[at]),
       ])
     }

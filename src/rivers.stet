@@ -1,5 +1,6 @@
 // Joins stretches end to end into rivers. At a fork, the branch with the same name carries on.
-import ./network { LandmarkId, Network, Stretch, StretchId, carries_on, has_one_main_branch }
+import ./network { Network, StretchId, carries_on, has_one_main_branch }
+import ./points { WrittenPoint }
 
 // `start` is how far the stretch's bottom is above the river's.
 pub data Section { stretch: StretchId, start: Int }
@@ -101,22 +102,14 @@ proof fn main_branch_extends(network: Network, river: River, below: StretchId, b
   }
 }
 
-// A place on a river, as a distance upstream of the landmark at or below it.
-pub data Spot { landmark: LandmarkId, metres_above: Int }
-
-pub fn Spot.on(stretch: Stretch, metres_above: Int) -> Spot {
-  if metres_above == stretch.metres { return Spot { landmark: stretch.top, metres_above: 0 } }
-  Spot { landmark: stretch.bottom, metres_above }
-}
-
 // The index of the highest section that starts at or below the position.
 pub fn River.section_at(self, position: Int) -> Int {
   @sections.partition_point(section => section.start <= position) - 1
 }
 
-pub fn River.spot(self, network: Network, position: Int) -> Spot {
+pub fn River.written_point(self, network: Network, position: Int) -> WrittenPoint {
   require 0 <= position <= @metres
 
   section = @sections[@section_at(position)]
-  Spot.on(network.stretches[section.stretch], position - section.start)
+  WrittenPoint.on(network.stretches[section.stretch], position - section.start)
 }

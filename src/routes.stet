@@ -1,11 +1,8 @@
 // Follows a walk along the river from any point, upstream or down.
 import ./network { LandmarkId, Network, StretchId, flows_to }
+import ./points { Point }
 import ./shorthand { Distance }
 import ./spans { Span }
-
-// A place on the map, as a distance below the first landmark at or above it. There's one way down
-// from a landmark, so this also says which branch it's on.
-pub data Point { landmark: LandmarkId, metres_below: Int = 0 }
 
 // The span is measured from the stretch's bottom, whichever way it was walked.
 pub data Piece { stretch: StretchId, span: Span }
@@ -24,13 +21,6 @@ pub spec fn length_of(pieces: [Piece]) -> Int {
 pub spec fn is_on_map(network: Network, piece: Piece) -> Bool {
   Int(piece.stretch) < network.stretches.size
     and piece.span.to <= network.stretches[piece.stretch].metres
-}
-
-// The point is a landmark, or lies short of the next one down. So each place has just one Point.
-pub spec fn Point.is_on_map(self, network: Network) -> Bool {
-  landmark = network.landmarks.get(Int(@landmark)) else return false
-  @metres_below == 0
-    or (landmark.outflow is some(id) and 0 < @metres_below < network.stretches[id].metres)
 }
 
 spec fn leads_to_any(network: Network, branch: StretchId, via: [LandmarkId]) -> Bool {

@@ -6,12 +6,19 @@ import unicode
 import ./network { LandmarkId, Network, StretchId, flows_through, flows_to, one_branch_flows }
 import ./overdue { Gap }
 import ./placement { Bank, is_plausible, mentioned, place, start_of }
-import ./rivers { River, Spot }
-import ./routes { Piece, Point, below, has_evidence, is_branch, length_of, point_above, point_on }
+import ./points { Point, WrittenPoint }
+import ./rivers { River }
+import ./routes { Piece, below, has_evidence, is_branch, length_of, point_above, point_on }
 import ./shorthand { Distance, Entry, Hand, Heading }
 import ./spans { Span }
 
-data Template { start: Spot, heading: Heading, metres: Distance, hand: Hand, via: LandmarkId? }
+data Template {
+  start: WrittenPoint,
+  heading: Heading,
+  metres: Distance,
+  hand: Hand,
+  via: LandmarkId?,
+}
 
 table hand_for(heading: Heading, bank: Bank) -> Hand {
   :down | :left  => :left
@@ -27,7 +34,7 @@ fn template(network: Network, river: River, bank: Bank, span: Span, heading: Hea
   metres = try Distance.of(span.metres())
   sections = river.sections[river.section_at(span.from)..river.section_at(span.to - 1) + 1]
   highest = sections[sections.size - 1].stretch
-  start = river.spot(network, if heading is :up { span.from } else { span.to })
+  start = river.written_point(network, if heading is :up { span.from } else { span.to })
 
   // A start is measured up from the foot of its stretch. So between measuring and walking, the
   // way up enters each of the length's stretches from below, and the way down at most the highest.

@@ -91,7 +91,7 @@ proof fn line_down_starts(
   spec stretch = network.stretches[section.stretch]
   spec height = to - section.start
 
-  require 0 < height <= stretch.metres, line.start == Spot.on(stretch, height)
+  require 0 < height <= stretch.metres, line.start == WrittenPoint.on(stretch, height)
   require line.via
     == if height < stretch.metres and is_branch(network, section.stretch) {
       stretch.top
@@ -130,7 +130,7 @@ proof fn line_up_climbs(
 
   require lowest.start <= span.from < lowest.end(network),
     highest.start < span.to <= highest.end(network)
-  require line.start == Spot { landmark: foot, metres_above: span.from - lowest.start }
+  require line.start == WrittenPoint { landmark: foot, metres_above: span.from - lowest.start }
   require line.via == network.stretches[highest.stretch].top
     or (line.via is none
       and every at in low..=high { not is_branch(network, river.sections[at].stretch) })
