@@ -44,6 +44,17 @@ pub spec fn mentioned(network: Network, names: [Text]) -> [LandmarkId] {
   names.filter_map(name => network.find(name))
 }
 
+fn find_landmarks(network: Network, names: [Text]) -> List<LandmarkId> {
+  claim succeeds == every name in names { network.find(name) is not none }
+  claim if succeeds {
+    result == mentioned(network, names)
+      and result.size == names.size
+      and every at, name in names { network.find(name) == result[at] }
+  }
+
+  names.map(name => find_landmark(network, name))
+}
+
 // Where the walk begins, if that can be found.
 pub spec fn start_of(network: Network, entry: Entry) -> Point? {
   origin = Point { landmark: try network.find(entry.start) }
@@ -95,30 +106,109 @@ pub spec fn is_plausible(network: Network, entry: Entry, today: time.Date) -> Bo
   entry.date <= today and fits_map(network, entry)
 }
 
-// A landmark that isn't ahead of the walker means that something in the entry is wrong. It may be
-// the start or the heading, so none of the walk can be trusted.
-fn landmarks_ahead(network: Network, entry: Entry, start: LandmarkId) -> List<LandmarkId> {
-  proved require network.find(entry.start) == start and entry.offset is none
-  claim if succeeds { result == mentioned(network, entry.via) }
-  claim succeeds == fits_map(network, entry)
+// Where a walk begins. `origin` is the landmark that the entry names as its start or measures it
+// from, and `took_branch` says whether measuring went up a branch of a fork.
+data Start { point: Point, origin: LandmarkId, took_branch: Bool = false }
 
-  var ahead = List<LandmarkId>()
-  for name in entry.via {
-    landmark = find_landmark(network, name)
-    is_ahead = match entry.heading {
-      :up => network.is_at_or_above(landmark, start)
-      :down => network.is_at_or_above(start, landmark)
-    }
+spec fn Start.is_for(self, network: Network, entry: Entry) -> Bool {
+  is_past_fork = entry.offset is some(offset)
+    and offset.direction is :above
+    and any piece in below(network, @point, offset.metres) { is_fork_below(network, piece.stretch) }
 
-    if not is_ahead { fail Snag.off_route(name) }
-    ahead.push(landmark)
-  }
-
-  ahead
+  network.find(entry.start) == @origin
+    and start_of(network, entry) == @point
+    and @took_branch == is_past_fork
 }
 
-// Returns a measured start, and the landmarks that the entry mentions.
-fn measure_start(
+// Whether the landmark is at the point, or lies that way from it.
+fn is_ahead(network: Network, from: Point, heading: Heading, landmark: LandmarkId) -> Bool {
+  match heading {
+    :up => network.is_at_or_above(landmark, from.landmark)
+    :down => network.is_at_or_above(from.landmark, landmark)
+      and (landmark != from.landmark or from.metres_below == 0)
+  }
+}
+
+// The rule for `via`, from either kind of start. A landmark has to be ahead of the walker, or on
+// the way that was measured. Any other means that something in the entry is wrong. It may be the
+// start or the heading, so none of the walk can be trusted.
+fn Start.allows_via(self, network: Network, entry: Entry, landmark: LandmarkId) -> Bool {
+  proved require @is_for(network, entry)
+  claim result == is_on_way(network, entry, @origin, @point, landmark)
+
+  if is_ahead(network, @point, entry.heading, landmark) { return true }
+  offset = entry.offset else return false
+
+  // Someone who walks down a branch may have to name a landmark behind them to say which it is.
+  if @took_branch and is_ahead(network, @point, :up, landmark) { return true }
+  match offset.direction {
+    :above =>
+      is_ahead(network, @point, :down, landmark) and network.is_at_or_above(landmark, @origin)
+    :below => is_ahead(network, @point, :up, landmark) and network.is_at_or_above(@origin, landmark)
+  }
+}
+
+fn measure_start(network: Network, origin: LandmarkId, offset: Offset, via: [LandmarkId]) -> Start {
+  proved require Int(origin) < network.landmarks.size
+
+  spec from = Point { landmark: origin }
+  spec found = match offset.direction {
+    :above => point_above(network, from, offset.metres, via)
+    :below => point_below(network, from, offset.metres)
+  }
+
+  claim if succeeds { found == result.point and result.origin == origin } else { found is none }
+  claim if succeeds and offset.direction is :above {
+    point_below(network, result.point, offset.metres) == from
+      and every piece in below(network, result.point, offset.metres) {
+        has_evidence(network, piece.stretch, via)
+      }
+  }
+
+  claim if succeeds {
+    result.took_branch
+      == (offset.direction is :above and any piece in below(network, result.point, offset.metres) {
+        is_fork_below(network, piece.stretch)
+      })
+  }
+
+  way = match offset.direction {
+    :above => routes.upstream(network, Point { landmark: origin }, offset.metres, via)
+    :below => routes.downstream(network, Point { landmark: origin }, offset.metres)
+  }
+
+  if way.stop is some(stop) { fail Snag.start_not_found(stop) }
+  took_branch =
+    offset.direction is :above and way.pieces.any(piece => routes.is_branch(network, piece.stretch))
+  Start { point: way.end, origin, took_branch }
+}
+
+// Reports the first `via` that's either unknown or off the way.
+fn look_up_from_landmark(
+  network: Network,
+  entry: Entry,
+  origin: LandmarkId,
+) -> (Point, List<LandmarkId>) {
+  proved require network.find(entry.start) == origin and entry.offset is none
+  claim if succeeds {
+    start_of(network, entry) == result.0 and result.1 == mentioned(network, entry.via)
+  }
+
+  claim succeeds == fits_map(network, entry)
+
+  start = Start { point: Point { landmark: origin }, origin }
+  var via = List<LandmarkId>()
+  for name in entry.via {
+    landmark = find_landmark(network, name)
+    if not start.allows_via(network, entry, landmark) { fail Snag.off_route(name) }
+    via.push(landmark)
+  }
+
+  (start.point, via)
+}
+
+// Reports any unknown `via`, then a start that can't be found, and only then a `via` off the way.
+fn look_up_measured(
   network: Network,
   entry: Entry,
   origin: LandmarkId,
@@ -138,40 +228,13 @@ fn measure_start(
 
   claim succeeds == fits_map(network, entry)
 
-  via = entry.via.map(name => find_landmark(network, name))
-  measured = match offset.direction {
-    :above => routes.upstream(network, Point { landmark: origin }, offset.metres, via)
-    :below => routes.downstream(network, Point { landmark: origin }, offset.metres)
-  }
-
-  if measured.stop is some(stop) { fail Snag.start_not_found(stop) }
-  start = measured.end
-
-  // Someone who walks down a branch may have to name a landmark behind them to say which it is.
-  took_branch = offset.direction is :above
-    and measured.pieces.any(piece => routes.is_branch(network, piece.stretch))
-  prove via.size == entry.via.size and every at, name in entry.via { network.find(name) == via[at] }
-  prove if offset.direction is :above {
-    took_branch
-      == any piece in below(network, start, offset.metres) { is_fork_below(network, piece.stretch) }
-  }
-
+  via = find_landmarks(network, entry.via)
+  start = measure_start(network, origin, offset, via)
   for at, landmark in via {
-    is_upstream = network.is_at_or_above(landmark, start.landmark)
-    is_downstream = network.is_at_or_above(start.landmark, landmark)
-      and (landmark != start.landmark or start.metres_below == 0)
-    is_ahead = if entry.heading is :up { is_upstream } else { is_downstream }
-    was_measured_past = match offset.direction {
-      :above => is_downstream and network.is_at_or_above(landmark, origin)
-      :below => is_upstream and network.is_at_or_above(origin, landmark)
-    }
-
-    if not (is_ahead or was_measured_past or (took_branch and is_upstream)) {
-      fail Snag.off_route(entry.via[at])
-    }
+    if not start.allows_via(network, entry, landmark) { fail Snag.off_route(entry.via[at]) }
   }
 
-  (start, via)
+  (start.point, via)
 }
 
 // Returns where the walk starts, and the landmarks that it mentions.
@@ -184,9 +247,14 @@ fn look_up(network: Network, entry: Entry, today: time.Date) -> (Point, List<Lan
 
   // A mistyped year would otherwise keep its bank from ever being overdue.
   if entry.date > today { fail Snag.in_future }
-  landmark = find_landmark(network, entry.start)
-  if entry.offset is some(offset) { return measure_start(network, entry, landmark, offset) }
-  (Point { landmark }, landmarks_ahead(network, entry, landmark))
+  origin = find_landmark(network, entry.start)
+
+  // These two give their reasons in different orders on purpose, and NOTES.md has both as rules.
+  // Measuring needs every `via` as evidence, so it has to find them all before it can judge one.
+  match entry.offset {
+    none => look_up_from_landmark(network, entry, origin)
+    some(offset) => look_up_measured(network, entry, origin, offset)
+  }
 }
 
 pub fn place(network: Network, entry: Entry, today: time.Date) -> Placement {
