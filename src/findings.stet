@@ -3,6 +3,7 @@
 import time
 import ./network { Network, has_one_main_branch }
 import ./overdue { Gap, is_listed, is_ranked, lists_bank, was_walked }
+import ./period { Period }
 import ./placement { Bank }
 import ./rivers { River, appearances }
 import ./shorthand { Line }
@@ -35,14 +36,8 @@ spec fn lists_unwalked(
   }
 }
 
-pub fn Findings.of(
-  network: Network,
-  lines: [Line],
-  today: time.Date,
-  since: time.Date?,
-  days: Size,
-) -> Findings {
-  claim result.survey == Survey.of(network, lines, today, since)
+pub fn Findings.of(network: Network, lines: [Line], period: Period, days: Size) -> Findings {
+  claim result.survey == Survey.of(network, lines, period)
 
   // Every stretch is looked at, once, as part of its whole river.
   claim every stretch in 0..network.stretches.size { appearances(result.rivers, stretch) == 1 }
@@ -59,25 +54,26 @@ pub fn Findings.of(
     network,
     result.rivers,
     result.survey,
-    date => time.days_between(date, today) <= days,
+    date => time.days_between(date, period.today) <= days,
   )
   claim lists_unwalked(result.unvisited, network, result.rivers, result.survey, _ => true)
 
   // A mistyped year hides nothing.
   claim every walk in result.survey.all_walks() {
-    walk.entry.date <= today or walk.placement.pieces.is_empty()
+    walk.entry.date <= period.today or walk.placement.pieces.is_empty()
   }
 
-  survey = Survey.of(network, lines, today, since)
+  survey = Survey.of(network, lines, period)
   all_rivers = rivers.list(network)
-  late = overdue.longest_gaps(all_rivers, survey, date => overdue.is_recent(date, today, days))
+  late =
+    overdue.longest_gaps(all_rivers, survey, date => overdue.is_recent(date, period.today, days))
   unvisited = overdue.longest_gaps(all_rivers, survey, _ => true)
   proof gaps_match_stretches(
     late,
     network,
     all_rivers,
     survey,
-    date => time.days_between(date, today) <= days,
+    date => time.days_between(date, period.today) <= days,
   )
   proof gaps_match_stretches(unvisited, network, all_rivers, survey, _ => true)
   Findings { survey, rivers: all_rivers, late, unvisited }

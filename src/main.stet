@@ -8,6 +8,7 @@ import zone
 import ./compare
 import ./network { mouth_count }
 import ./old_reader { OldReader }
+import ./period { Period }
 import ./report { Report }
 import ./river_map
 import ./shorthand { Line }
@@ -101,16 +102,17 @@ fn run_report(map: cli.File, log: cli.File, options: ReportOptions) -> u8 {
 
   claim before Report.of(_, _, settings) {
     if options.today is some(asked) {
-      settings.today == asked
+      settings.period.today == asked
     } else {
-      local_date returned settings.today
+      local_date returned settings.period.today
     }
   }
 
   // The period is the one that was asked for. It never starts after the report's date, where it
   // would leave out every walk.
   claim before Report.of(_, _, settings) {
-    settings.since == options.since and if settings.since is some(since) { since <= settings.today }
+    settings.period.since == options.since
+      and if options.since is some(since) { since <= settings.period.today }
   }
 
   // It only exits with 0 once it has printed a report in which no line needs attention.
@@ -131,8 +133,7 @@ fn run_report(map: cli.File, log: cli.File, options: ReportOptions) -> u8 {
   }
 
   settings = report.Settings {
-    today,
-    since: options.since,
+    period: Period { since: options.since, today },
     days: options.days,
     top: options.top,
     lists_walks: options.walks,

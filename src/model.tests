@@ -3,6 +3,7 @@
 // end_to_end/whole_report.tests.
 import time
 import ./overdue
+import ./period { Period }
 import ./placement { Bank }
 import ./report { Report }
 import ./river_map
@@ -456,8 +457,8 @@ pub fn World.report(
 test "a survey matches the model" (reaches: [Reach; 6], size: ReachCount, outings: List<Outing>) {
   world = World { reaches: copy reaches[..size] }
   network = river_map.read(world.map_text(), world.mouths())
-  survey =
-    Survey.of(network, shorthand.read(outings.map(outing => outing.line()).join("\n")), today)
+  lines = shorthand.read(outings.map(outing => outing.line()).join("\n"))
+  survey = Survey.of(network, lines, Period { today })
   visited = outings.flat_map(outing => world.walked(outing))
   recent = outings.filter(outing => outing.age <= 1).flat_map(outing => world.walked(outing))
 
@@ -536,8 +537,7 @@ test "every measured start on a river with two forks matches the model" {
 
   lines = shorthand.read(log.filter_map(outing => outing?.line()).join("\n"))
   settings = report.Settings {
-    today,
-    since: none,
+    period: Period { today },
     days: 1,
     top: 20,
     lists_walks: true,

@@ -1,9 +1,10 @@
+import ./period { Period }
 import ./sample { river, today }
 import ./shorthand
 
 // The gaps on the Alder, which is 1,400 m long, with a limit of 30 days.
 fn alder_gaps(log: Str, since: time.Date? = none) -> List<Text> {
-  survey = Survey.of(river(), shorthand.read(log), today, since)
+  survey = Survey.of(river(), shorthand.read(log), Period { since, today })
   longest_gaps(rivers.list(river()), survey, date => is_recent(date, today, 30))
     .filter(gap => gap.river == 0)
     .map(gap => "{gap.bank.name} {gap.span.from}-{gap.span.to}")

@@ -4,6 +4,7 @@ import unicode
 import ./findings { Findings }
 import ./network { Network, StretchId }
 import ./overdue { Gap, is_recent }
+import ./period { Period }
 import ./placement { Bank, Snag, place }
 import ./points { WrittenPoint }
 import ./rivers { River }
@@ -12,14 +13,7 @@ import ./sheet
 import ./shorthand { Entry, Line }
 import ./survey { Litter, Survey, Walk }
 
-pub data Settings {
-  today: time.Date,
-  since: time.Date?,
-  days: Size,
-  top: Int,
-  lists_walks: Bool,
-  has_sheet: Bool,
-}
+pub data Settings { period: Period, days: Size, top: Int, lists_walks: Bool, has_sheet: Bool }
 
 // `is_complete` is false if some line of the log needs attention.
 pub data Report { text: Text, is_complete: Bool }
@@ -31,7 +25,7 @@ fn bags_in_column(bags: Litter) -> Text { bags.text().with_commas() }
 // A whole number has no decimals here, and any other has both.
 fn bags_in_sentence(bags: Litter) -> Text { "{bags_in_column(bags).trim_suffix(".00")}" }
 
-fn summary(network: Network, survey: Survey, today: time.Date) -> Text {
+fn summary(network: Network, survey: Survey) -> Text {
   placed = survey.tallies.sum(tally => tally.bags)
   unplaced = survey.walks.sum(walk => walk.shares.unplaced)
   var covered = 0, length = 0
@@ -42,15 +36,15 @@ fn summary(network: Network, survey: Survey, today: time.Date) -> Text {
     }
   }
 
-  dates = if survey.period is some(period) { "from {period.first} to" } else { "up to" }
+  dates = if survey.period.since is some(since) { "from {since} to" } else { "up to" }
   var text = """
-    Cleanups {dates} {today}
+    Cleanups {dates} {survey.period.today}
     Walks: {survey.walks.size.with_commas()}
     Bags: {bags_in_sentence(placed + unplaced)}, with {bags_in_sentence(unplaced)} unplaced
     Bank covered: {metres(covered)} of {metres(length)}
 
     """
-  if survey.period is not none {
+  if survey.period.since is not none {
     walks = survey.left_out.size.with_noun("walk", "walks")
     text.add("Left out: {walks} and {survey.bags_left_out().with_noun("bag", "bags")}\n")
   }
@@ -161,7 +155,8 @@ fn unplaced_metres(walk: Walk) -> Int {
 }
 
 spec fn is_placed_or_old(walk: Walk, settings: Settings) -> Bool {
-  walk.placement.snag is none or time.days_between(walk.entry.date, settings.today) > settings.days
+  walk.placement.snag is none
+    or time.days_between(walk.entry.date, settings.period.today) > settings.days
 }
 
 // Every line was read, and every walk was placed in full, unless it's both left out and too old to
@@ -209,7 +204,7 @@ fn problem_rows(
       == (was_period_placed and survey.left_out[..at].all(done => is_placed_or_old(done, settings)))
 
     snag = walk.placement.snag else continue
-    if not is_recent(walk.entry.date, settings.today, settings.days) { continue }
+    if not is_recent(walk.entry.date, settings.period.today, settings.days) { continue }
     missing = metres(unplaced_metres(walk))
     reason = describe_snag(network, walk, snag)
     found.push((walk.line_number, "left out, with {missing} unplaced: {reason}"))
@@ -221,32 +216,28 @@ fn problem_rows(
 
 pub fn Report.of(network: Network, lines: [Line], settings: Settings) -> Report {
   claim result.is_complete
-    == is_all_counted(lines, Survey.of(network, lines, settings.today, settings.since), settings)
+    == is_all_counted(lines, Survey.of(network, lines, settings.period), settings)
 
   // Any walk of the last `days` days can take bank off the overdue list, so none is passed over
   // with some of its distance unplaced, whatever the period.
   claim if result.is_complete {
     every line in lines {
       if line.reading is :entry(entry)
-          and time.days_between(entry.date, settings.today) <= settings.days {
-        length_of(place(network, entry, settings.today).pieces) == entry.metres
+          and time.days_between(entry.date, settings.period.today) <= settings.days {
+        length_of(place(network, entry, settings.period.today).pieces) == entry.metres
       }
     }
   }
 
   // The findings are for the whole log, and for the dates and limit that were asked for.
-  claim before Findings.of(map, log, today, since, days) {
-    identical(map, network)
-      and log == lines
-      and today == settings.today
-      and since == settings.since
-      and days == settings.days
+  claim before Findings.of(map, log, period, days) {
+    identical(map, network) and log == lines and period == settings.period and days == settings.days
   }
 
   Findings { survey, rivers: all_rivers, late, unvisited } =
-    Findings.of(network, lines, settings.today, settings.since, settings.days)
+    Findings.of(network, lines, settings.period, settings.days)
   var sections = List<Text>()
-  sections.push(summary(network, survey, settings.today))
+  sections.push(summary(network, survey))
   sections.push(stretch_table(network, all_rivers, survey))
 
   late_title = "Overdue after {settings.days.with_noun("day", "days")}"

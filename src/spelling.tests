@@ -1,6 +1,7 @@
 // However the names in a map and a log are spelt, the report has the same figures.
 import random
 import unicode
+import ./period { Period }
 import ./report { Report }
 import ./river_map
 import ./sample { today }
@@ -93,8 +94,7 @@ fn Speller.respell(edit self, marked: Str) -> Text {
 // The numbers on each line of the report.
 fn figures(map_text: Str, log_text: Str) -> List<List<Text>> {
   settings = report.Settings {
-    today,
-    since: none,
+    period: Period { today },
     days: 90,
     top: 20,
     lists_walks: true,

@@ -1,6 +1,7 @@
 // Adds up a log: the bags on each stretch, and who was where on its banks.
 import time
 import ./network { Network, StretchId }
+import ./period { Period }
 import ./placement { Bank, Placement, place }
 import ./routes { Piece, is_on_map, length_of }
 import ./shorthand { Entry, Line }
@@ -17,12 +18,10 @@ pub data Shares { placed: List<Litter>, unplaced: Litter }
 
 pub data Walk { line_number: Int, entry: Entry, placement: Placement, shares: Shares }
 
-pub data Period { first: time.Date, last: time.Date }
-
 // A walk outside the period is left out, and adds no bags and no cover. But an earlier one is still
 // a visit, or bank that was cleared just before the period would be called overdue.
 pub type Survey {
-  pub readonly period: Period?,       // With none, no walk is left out.
+  pub readonly period: Period,
   pub readonly tallies: List<Tally>,  // One for each of the network's stretches.
   pub readonly walks: List<Walk> = [],
   pub readonly left_out: List<Walk> = [],
@@ -40,16 +39,11 @@ pub type Survey {
   // Its bags are those that the period's walks give it.
   claim every stretch, tally in @tallies { tally.bags == @walks.sum(walk => walk.bags_on(stretch)) }
 
-spec fn is_outside(date: time.Date, period: Period?) -> Bool {
-  period is some(dates) and (date < dates.first or date > dates.last)
+spec fn is_outside(date: time.Date, period: Period) -> Bool {
+  period.since is some(first) and (date < first or date > period.today)
 }
 
 pub spec fn Survey.all_walks(self) -> [Walk] { @left_out + @walks }
-
-fn Survey.is_in_period(self, date: time.Date) -> Bool {
-  period = @period else return true
-  period.first <= date <= period.last
-}
 
 spec fn Walk.made(self, visit: Visit, stretch: Int) -> Bool {
   visit.bank == @placement.bank and visit.date == @entry.date and any piece in @placement.pieces {
@@ -119,6 +113,56 @@ spec fn Survey.bags(self) -> Litter {
     + @left_out.sum(walk => Litter(walk.entry.bags))
 }
 
+fn add_visits(edit tallies: [Tally], walk: Walk) {
+  claim tallies.sum(tally => tally.bags) == (old tallies).sum(tally => tally.bags)
+  claim every stretch, tally in tallies { tally.bags == (old tallies)[stretch].bags }
+  claim every stretch, tally in tallies {
+    every visit: Visit {
+      tally.visits.has(visit)
+        == ((old tallies)[stretch].visits.has(visit) or walk.made(visit, stretch))
+    }
+  }
+
+  for at, piece in walk.placement.pieces {
+    invariant every stretch, tally in tallies {
+      every visit: Visit {
+        tally.visits.has(visit)
+          == ((old tallies)[stretch].visits.has(visit)
+            or (visit.bank == walk.placement.bank
+              and visit.date == walk.entry.date
+              and any done in walk.placement.pieces[..at] {
+                Int(done.stretch) == stretch and done.span == visit.span
+              }))
+      }
+    }
+
+    visit = Visit { bank: walk.placement.bank, span: piece.span, date: walk.entry.date }
+    tallies[Int(piece.stretch)].visits.push(visit)
+  }
+}
+
+fn add_bags(edit tallies: [Tally], walk: Walk) {
+  proved require walk.shares.placed.size == walk.placement.pieces.size
+  claim tallies.sum(tally => tally.bags)
+    == (old tallies).sum(tally => tally.bags) + walk.shares.placed.sum()
+  claim every stretch, tally in tallies {
+    tally.bags == (old tallies)[stretch].bags + walk.bags_on(stretch)
+      and tally.visits == (old tallies)[stretch].visits
+  }
+
+  for at, piece in walk.placement.pieces {
+    invariant tallies.sum(tally => tally.bags)
+      == (old tallies).sum(tally => tally.bags) + walk.shares.placed[..at].sum()
+    invariant every stretch, tally in tallies {
+      tally.bags
+        == (old tallies)[stretch].bags
+          + share_of(stretch, walk.placement.pieces[..at], walk.shares.placed)
+    }
+
+    tallies[Int(piece.stretch)].bags += walk.shares.placed[at]
+  }
+}
+
 fn Survey.add(edit self, take walk: Walk) {
   proved require walk.shares.placed.size == walk.placement.pieces.size
   proved require walk.shares.placed.sum() + walk.shares.unplaced == Litter(walk.entry.bags)
@@ -130,39 +174,13 @@ fn Survey.add(edit self, take walk: Walk) {
     @walks == (old @walks) + [old walk] and @left_out == old @left_out
   }
 
-  is_in_period = @is_in_period(walk.entry.date)
-  for at, piece in walk.placement.pieces {
-    invariant @tallies.sum(tally => tally.bags)
-      == (old @tallies).sum(tally => tally.bags)
-        + if is_in_period { walk.shares.placed[..at].sum() } else { 0 }
-    invariant every stretch, tally in @tallies {
-      tally.bags
-        == (old @tallies)[stretch].bags
-          + if is_in_period {
-            share_of(stretch, walk.placement.pieces[..at], walk.shares.placed)
-          } else {
-            0
-          }
-    }
-
-    invariant every stretch, tally in @tallies {
-      every visit: Visit {
-        tally.visits.has(visit)
-          == ((old @tallies)[stretch].visits.has(visit)
-            or (visit.bank == walk.placement.bank
-              and visit.date == walk.entry.date
-              and any done in walk.placement.pieces[..at] {
-                Int(done.stretch) == stretch and done.span == visit.span
-              }))
-      }
-    }
-
-    edit tally = @tallies[Int(piece.stretch)]
-    if is_in_period { tally.bags += walk.shares.placed[at] }
-    tally.visits.push(Visit { bank: walk.placement.bank, span: piece.span, date: walk.entry.date })
+  add_visits(edit @tallies, walk)
+  if @period.leaves_out(walk.entry.date) {
+    @left_out.push(walk)
+  } else {
+    add_bags(edit @tallies, walk)
+    @walks.push(walk)
   }
-
-  if is_in_period { @walks.push(walk) } else { @left_out.push(walk) }
 }
 
 pub spec fn Walk.line(self) -> Line { Line { number: @line_number, reading: :entry(@entry) } }
@@ -196,38 +214,33 @@ pub spec fn Survey.has_walk(
   }
 }
 
-pub fn Survey.of(
-  network: Network,
-  lines: [Line],
-  today: time.Date,
-  since: time.Date? = none,
-) -> Survey {
+pub fn Survey.of(network: Network, lines: [Line], period: Period) -> Survey {
   // Every bag counts exactly once: on a stretch, as unplaced, or as left out.
   claim result.bags() == lines.sum(line => bags_logged(line))
 
   // A season's figures have no walk from outside the dates in its title, and miss none inside them.
-  claim if since is some(first) {
-    every walk in result.walks { first <= walk.entry.date <= today }
-      and every walk in result.left_out { walk.entry.date < first or walk.entry.date > today }
+  claim if period.since is some(first) {
+    every walk in result.walks { first <= walk.entry.date <= period.today }
+      and every walk in result.left_out {
+        walk.entry.date < first or walk.entry.date > period.today
+      }
   }
 
   // There's a walk for each readable line, placed on this map. It's left out just if it's dated
   // outside the period.
-  claim result.period == since.map(first => Period { first, last: today })
+  claim result.period == period
   claim result.tallies.size == network.stretches.size and result.is_on_map(network)
-  claim result.walks.map(walk => walk.line()) == lines.filter(
-    line => line.reading is :entry(entry) and not is_outside(entry.date, result.period)
-  )
+  claim result.walks.map(walk => walk.line())
+    == lines.filter(line => line.reading is :entry(entry) and not is_outside(entry.date, period))
   claim result.left_out.map(walk => walk.line())
-    == lines.filter(line => line.reading is :entry(entry) and is_outside(entry.date, result.period))
+    == lines.filter(line => line.reading is :entry(entry) and is_outside(entry.date, period))
   claim every line in lines { result.has_walk_for(line) }
   claim every walk in result.all_walks() {
-    walk.placement == place(network, walk.entry, today)
+    walk.placement == place(network, walk.entry, period.today)
       and walk.is_whole_unless_snagged()
       and is_shared_by_distance(walk.entry, walk.placement.pieces, walk.shares)
   }
 
-  period = since.map(first => Period { first, last: today })
   var survey = Survey { period, tallies: List.filled(network.stretches.size, Tally {}) }
   for at, line in lines {
     invariant survey.period == period
@@ -241,13 +254,13 @@ pub fn Survey.of(
     )
     invariant every done in lines[..at] { survey.has_walk_for(done) }
     invariant every walk in survey.all_walks() {
-      walk.placement == place(network, walk.entry, today)
+      walk.placement == place(network, walk.entry, period.today)
         and walk.is_whole_unless_snagged()
         and is_shared_by_distance(walk.entry, walk.placement.pieces, walk.shares)
     }
 
     :entry(entry) = line.reading else continue
-    placement = place(network, entry, today)
+    placement = place(network, entry, period.today)
     shares = share_bags(entry, placement.pieces)
     survey.add(Walk { line_number: line.number, entry, placement, shares })
   }
@@ -300,7 +313,7 @@ pub fn Survey.covered_metres(self, network: Network, stretch: StretchId, bank: B
       .count(metre => any walk in @walks { walk.placement.covers(stretch, bank, metre) })
 
   walked = @tally(stretch).visits
-    .filter(visit => visit.bank == bank and @is_in_period(visit.date))
+    .filter(visit => visit.bank == bank and not @period.leaves_out(visit.date))
     .map(visit => visit.span)
   prove every metre: Int {
     spans.covers(walked, metre)

@@ -2,7 +2,8 @@ import ./river_map { read_rows }
 import ./sample { river, stretch_below, today }
 
 fn surveyed(walks: [Str]) -> Survey {
-  Survey.of(river(), shorthand.read(walks.map(walk => "{today} {walk}").join("\n")), today)
+  lines = shorthand.read(walks.map(walk => "{today} {walk}").join("\n"))
+  Survey.of(river(), lines, Period { today })
 }
 
 fn Survey.bags_below(self, name: Str) -> Litter { @tally(stretch_below(name)).bags }
@@ -23,7 +24,8 @@ test "bags are shared by distance, and an odd hundredth goes to the largest rema
 test "a tied hundredth goes to the lower stretch, whichever way it was walked" {
   network = read_rows("A,a,b,1\nA,b,c,7")
   lines = shorthand.read("{today} {each("c up 8m L 1", "a down 8m R 1")}")
-  expect Survey.of(network, lines, today).tallies.map(tally => tally.bags) == [0.88, 0.12]
+  survey = Survey.of(network, lines, Period { today })
+  expect survey.tallies.map(tally => tally.bags) == [0.88, 0.12]
 }
 
 test "a tied hundredth goes to a stretch before the unplaced distance" {
@@ -44,7 +46,8 @@ test "the largest distance and count of bags don't overflow" {
 
 // A survey of a period that starts on 2026-12-01.
 fn season(log: Str) -> Survey {
-  Survey.of(river(), shorthand.read(log), today, time.Date { year: 2026, month: 12, day: 1 })
+  since = time.Date { year: 2026, month: 12, day: 1 }
+  Survey.of(river(), shorthand.read(log), Period { since, today })
 }
 
 test "a walk before the period adds no bags and no cover, and one on its first day does" {
