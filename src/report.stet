@@ -1,9 +1,10 @@
 // Writes a survey out for people to read.
 import time
 import unicode
+import ./attention { Fault, Problem, Unplaced, needs_no_attention }
 import ./findings { Findings }
 import ./network { Network, StretchId }
-import ./overdue { Gap, is_recent }
+import ./overdue { Gap }
 import ./period { Period }
 import ./placement { Bank, Snag, place }
 import ./points { WrittenPoint }
@@ -150,73 +151,32 @@ fn describe_snag(network: Network, walk: Walk, snag: Snag) -> Text {
   }
 }
 
-fn unplaced_metres(walk: Walk) -> Int {
-  walk.entry.metres - walk.placement.pieces.sum(piece => piece.span.metres())
+fn describe_unplaced(network: Network, unplaced: Unplaced) -> Text {
+  walk = unplaced.walk
+  missing = metres(walk.entry.metres - walk.placement.pieces.sum(piece => piece.span.metres()))
+  reason = describe_snag(network, walk, unplaced.snag)
+  if unplaced.is_left_out { return "left out, with {missing} unplaced: {reason}" }
+  share = walk.shares.unplaced
+  bags = if share == 1 { "1 bag" } else { "{bags_in_sentence(share)} bags" }
+  "{missing} and {bags} unplaced: {reason}"
 }
 
-spec fn is_placed_or_old(walk: Walk, settings: Settings) -> Bool {
-  walk.placement.snag is none
-    or time.days_between(walk.entry.date, settings.period.today) > settings.days
+fn describe_fault(network: Network, fault: Fault) -> Text {
+  match fault {
+    :unreadable(mistake) => "unreadable, so no bags are counted: {mistake.message}"
+    :unplaced(unplaced) => describe_unplaced(network, unplaced)
+  }
 }
 
-// Every line was read, and every walk was placed in full, unless it's both left out and too old to
-// affect what's overdue.
-spec fn is_all_counted(lines: [Line], survey: Survey, settings: Settings) -> Bool {
-  lines.all(line => line.reading is :entry(_))
-    and survey.walks.all(walk => walk.placement.snag is none)
-    and survey.left_out.all(walk => is_placed_or_old(walk, settings))
-}
-
-// Returns a row for each line of the log that needs attention.
-fn problem_rows(
-  network: Network,
-  lines: [Line],
-  survey: Survey,
-  settings: Settings,
-) -> List<List<Text>> {
-  claim result.is_empty() == is_all_counted(lines, survey, settings)
-
-  var found = List<(Int, Text)>()
-  for at, line in lines {
-    invariant found.is_empty() == lines[..at].all(done => done.reading is :entry(_))
-
-    if line.reading is :unreadable(mistake) {
-      found.push((line.number, "unreadable, so no bags are counted: {mistake.message}"))
-    }
-  }
-
-  spec was_all_read = found.is_empty()
-  for at, walk in survey.walks {
-    invariant found.is_empty()
-      == (was_all_read and survey.walks[..at].all(done => done.placement.snag is none))
-
-    snag = walk.placement.snag else continue
-    missing = metres(unplaced_metres(walk))
-    unplaced = walk.shares.unplaced
-    bags = if unplaced == 1 { "1 bag" } else { "{bags_in_sentence(unplaced)} bags" }
-    reason = describe_snag(network, walk, snag)
-    found.push((walk.line_number, "{missing} and {bags} unplaced: {reason}"))
-  }
-
-  spec was_period_placed = found.is_empty()
-  for at, walk in survey.left_out {
-    invariant found.is_empty()
-      == (was_period_placed and survey.left_out[..at].all(done => is_placed_or_old(done, settings)))
-
-    snag = walk.placement.snag else continue
-    if not is_recent(walk.entry.date, settings.period.today, settings.days) { continue }
-    missing = metres(unplaced_metres(walk))
-    reason = describe_snag(network, walk, snag)
-    found.push((walk.line_number, "left out, with {missing} unplaced: {reason}"))
-  }
-
-  found.sort_by(((number, _)) => number)
-  found.map(((number, message)) => ["line {number}", message])
+fn problem_table(network: Network, problems: [Problem]) -> Text {
+  rows: List<List<Text>> =
+    problems.map(problem => ["line {problem.line_number}", describe_fault(network, problem.fault)])
+  "Needs attention\n" + unicode.format_table(rows, [])
 }
 
 pub fn Report.of(network: Network, lines: [Line], settings: Settings) -> Report {
   claim result.is_complete
-    == is_all_counted(lines, Survey.of(network, lines, settings.period), settings)
+    == needs_no_attention(lines, Survey.of(network, lines, settings.period), settings.days)
 
   // Any walk of the last `days` days can take bank off the overdue list, so none is passed over
   // with some of its distance unplaced, whatever the period.
@@ -249,10 +209,8 @@ pub fn Report.of(network: Network, lines: [Line], settings: Settings) -> Report 
 
   if settings.lists_walks { sections.push(walk_table(network, survey)) }
 
-  to_fix = problem_rows(network, lines, survey, settings)
-  if not to_fix.is_empty() {
-    sections.push("Needs attention\n" + unicode.format_table(to_fix, []))
-  }
+  problems = attention.problems(lines, survey, settings.days)
+  if not problems.is_empty() { sections.push(problem_table(network, problems)) }
 
-  Report { text: sections.join("\n"), is_complete: to_fix.is_empty() }
+  Report { text: sections.join("\n"), is_complete: problems.is_empty() }
 }
