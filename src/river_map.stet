@@ -21,9 +21,12 @@ type RiverName = Text where not it.is_blank(), "can't be blank"
 data Row { river: RiverName, from: LandmarkName, to: LandmarkName, metres: Distance }
 Row is csv.Csv
 
+const trimmed = csv.RecordOptions { trim_cells: true }
+
+// In the order that `read` looks for them.
 pub type MapError =
-  | malformed(Text)
   | line_break(column: Text, line: Int)
+  | malformed(Text)
   | empty
   | splits(landmark: Text)
   | circles(landmark: Text)
@@ -33,9 +36,9 @@ pub type MapError =
 
 pub fn MapError.message(self) -> Text {
   match self {
-    :malformed(reason) => reason
     :line_break(column, line) =>
       "{column}: can't have a line break (is there a stray quote?), on line {line}"
+    :malformed(reason) => reason
     :empty => "there are no stretches"
     :splits(landmark) => "more than one stretch flows from {landmark}"
     :circles(landmark) => "the river below {landmark} runs in a circle"
@@ -56,32 +59,96 @@ spec fn is_unwrapped(rows: [List<List<u8>>]) -> Bool {
 }
 
 // Two stray quotes, such as ditto marks, make one cell of all the rows between them.
-fn check_line_breaks(text: Str) {
+fn line_break_in(cells: [Text], headings: [Text], line: Int) -> MapError? {
+  at = try cells.find_where(cell => cell.has('\n') or cell.has('\r'))
+  heading = headings.get(at)?.trim() else ""
+  MapError.line_break(if heading.is_empty() { "column {at + 1}" } else { "{heading}" }, line)
+}
+
+data Columns { metres: Int }
+Columns is csv.Csv
+
+// Asks `csv.decode` which column it takes for `metres`, by giving it a row of the columns' numbers.
+// Returns none if it refuses the headings.
+fn metres_column(headings: [Text]) -> Int? {
+  var numbered = csv.Writer.for_programs(',')
+  numbered.write_row(headings)
+  numbered.write_row(List.filled_by(headings.size, at => "{at}"))
+  rows = csv.decode<Columns>(numbered.take_text(), ',', trimmed) catch _ { return none }
+  rows.first()?.metres
+}
+
+// Returns none if the cell has anything but digits, and spaces around them.
+fn digit_count(cell: Str) -> Int? {
+  digits = unicode.trim(cell)
+  if digits.bytes.all(byte => byte.is_digit()) { digits.size } else { none }
+}
+
+// 1,200 is two cells. If its row also leaves off a last column, it would pass as 1 m.
+fn has_thousands_comma(cells: [Text], metres_at: Int) -> Bool {
+  cells.slice(metres_at, metres_at + 2) is some([length, next])
+    and digit_count(length) is some(1 | 2)
+    and digit_count(next) == 3
+}
+
+// Text that isn't CSV ends the rows early, and is left for `csv.decode` to refuse.
+fn next_row(edit reader: csv.Reader) -> Bool {
+  reader.next() catch _ { false }
+}
+
+// The first of each kind of mistake that a decoded Row can't show, since it lacks the other cells.
+data Slips { line_break: MapError? = none, thousands_comma: MapError? = none }
+
+fn find_slips(text: Str) -> Slips {
   spec body = csv.without_bom(text, true)
   spec no_limit = csv.reader(text, ',').max_cells
-  claim if succeeds and csv.is_table(body, ',', no_limit) { is_unwrapped(csv.table_of(body, ',')) }
+  claim if result.line_break is none and csv.is_table(body, ',', no_limit) {
+    is_unwrapped(csv.table_of(body, ','))
+  }
 
-  var reader = csv.reader(text, ','), headings = List<Text>()
+  var reader = csv.reader(text, ',')
+  if not next_row(edit reader) { return Slips {} }
+  headings = copy reader.row
+  metres_at = metres_column(headings)
 
-  // Text that isn't CSV is left for `csv.decode` to refuse.
-  while reader.next() catch _ { false } {
+  // A heading with a line break can't name its own column.
+  var slips = Slips { line_break: line_break_in(headings, [], reader.line) }
+  while slips.line_break is none and next_row(edit reader) {
     invariant not reader.is_exact() and not reader.has_failed() and reader.separator_byte() == ','
     invariant reader.names.is_empty() and reader.max_cells == no_limit
     invariant if csv.is_table(body, ',', no_limit) {
       csv.is_table(reader.remaining(), ',', no_limit)
     }
 
-    invariant if is_unwrapped(csv.table_of(reader.remaining(), ',')) {
+    invariant if slips.line_break is none and is_unwrapped(csv.table_of(reader.remaining(), ',')) {
       is_unwrapped(csv.table_of(body, ','))
     }
 
-    if reader.row.find_where(cell => cell.has('\n') or cell.has('\r')) is some(at) {
-      heading = headings.get(at)?.trim() else ""
-      column = if heading.is_empty() { "column {at + 1}" } else { "{heading}" }
-      fail MapError.line_break(column, reader.line)
+    slips.line_break = line_break_in(reader.row, headings, reader.line)
+    if slips.thousands_comma is none
+        and metres_at is some(at)
+        and has_thousands_comma(reader.row, at) {
+      slips.thousands_comma = :thousands_comma(reader.line)
     }
+  }
 
-    if headings.is_empty() { headings = reader.row }
+  slips
+}
+
+// The key of each landmark that a stretch flows from. It fails if the river splits at one.
+fn unsplit_tops(rows: [Row]) -> Set<Text> {
+  var tops = Set<Text>()
+  for row in rows {
+    if not tops.add(name_key(row.from)) { fail MapError.splits(row.from) }
+  }
+
+  tops
+}
+
+// Only a circle can keep a stretch from reaching a mouth, and so out of the network.
+fn check_circles(rows: [Row], network: Network) {
+  if rows.first_where(row => network.find(row.from) is none) is some(row) {
+    fail MapError.circles(row.from)
   }
 }
 
@@ -107,31 +174,6 @@ fn check_mouths(network: Network, stated: Int) {
   }
 }
 
-const blanks = ascii_set(" \t")  // What `csv.decode` trims from a heading.
-
-// Returns none if the cell has anything but digits, and spaces around them.
-fn digit_count(cell: Str) -> Int? {
-  digits = unicode.trim(cell)
-  if digits.bytes.all(byte => byte.is_digit()) { digits.size } else { none }
-}
-
-// 1,200 is two cells. If its row also leaves off a last column, it would pass as 1 m.
-fn check_thousands_commas(text: Str) {
-  var reader = csv.reader(text, ','), column: Int? = none
-  while reader.next() catch _ { panic("the map has been read as CSV") } {
-    at = column else {
-      column = reader.row.find_where(heading => heading.trim_chars(blanks) == "metres")
-      continue
-    }
-
-    if reader.row.slice(at, at + 2) is some([length, next])
-        and digit_count(length) is some(1 | 2)
-        and digit_count(next) == 3 {
-      fail MapError.thousands_comma(reader.line)
-    }
-  }
-}
-
 spec fn has_no_control(name: Str) -> Bool {
   every char in name.chars { 31 < Int(char) < 127 or Int(char) > 159 }
 }
@@ -141,14 +183,8 @@ spec fn has_printable_names(network: Network) -> Bool {
 }
 
 // Builds the network upward from its mouths, so the rows can come in any order.
-fn build(rows: [Row]) -> Network {
-  claim if succeeds { has_printable_names(result) }
-
-  if rows.is_empty() { fail MapError.empty }
-  var tops = Set<Text>()
-  for row in rows {
-    if not tops.add(name_key(row.from)) { fail MapError.splits(row.from) }
-  }
+fn build(rows: [Row], tops: Set<Text>) -> Network {
+  claim has_printable_names(result)
 
   var network = Network.new(), waiting = Deque<LandmarkId>()
   for row in rows {
@@ -171,12 +207,6 @@ fn build(rows: [Row]) -> Network {
     }
   }
 
-  // Only a circle can keep a stretch from reaching a mouth.
-  if rows.first_where(row => network.find(row.from) is none) is some(row) {
-    fail MapError.circles(row.from)
-  }
-
-  check_main_branches(network)
   network
 }
 
@@ -188,13 +218,16 @@ pub fn read(text: Str, mouths: Int) -> Network {
 
   claim if succeeds { is_unwrapped(csv.table_of(csv.without_bom(text, true), ',')) }
 
-  check_line_breaks(text)
-  rows = csv.decode<Row>(text, ',', csv.RecordOptions { trim_cells: true }) catch e {
-    fail MapError.malformed("{e}")
-  }
-
-  network = build(rows)
+  // A map with several mistakes is refused for the first of these. The order is a rule in NOTES.md.
+  slips = find_slips(text)
+  if slips.line_break is some(error) { fail error }
+  rows = csv.decode<Row>(text, ',', trimmed) catch e { fail MapError.malformed("{e}") }
+  if rows.is_empty() { fail MapError.empty }
+  tops = unsplit_tops(rows)
+  network = build(rows, tops)
+  check_circles(rows, network)
+  check_main_branches(network)
   check_mouths(network, mouths)
-  check_thousands_commas(text)
+  if slips.thousands_comma is some(error) { fail error }
   network
 }

@@ -277,3 +277,10 @@ test "a map is accepted just if it's a branching river with its stated mouths, a
     }
   }
 }
+
+test "a heading that only looks like metres is another column" {
+  lookalike = each("\u{c}metres", "\u{a0}metres", "\u{feff}metres", "Metres")
+  headings = "\u{feff}{lookalike},height,river,from,to,metres,notes"
+  expect read("{headings}\n1,200,A,x,y,500,", mouths: 1).stretches.size == 1
+  expect read("{headings}\n,,A,x,y,1,200", mouths: 1) fails :thousands_comma(2)
+}
