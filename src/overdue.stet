@@ -134,7 +134,6 @@ fn bank_gaps(
 // Returns every length with no visit on a date that `counts`, longest first. Equal ones are in the
 // order of the rivers, left bank first, going upstream.
 pub fn longest_gaps(rivers: [River], survey: Survey, counts: fn(time.Date) -> Bool) -> List<Gap> {
-  claim every i in 1..result.size { result[i - 1].span.metres() >= result[i].span.metres() }
   claim is_ranked(result)
   claim every gap in result { 0 <= gap.river < rivers.size }
   claim every at, river in rivers {

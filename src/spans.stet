@@ -21,7 +21,6 @@ pub fn gaps(spans: [Span], length: Int) -> List<Span> {
   }
 
   // A gap is never cut in two, which would make it look shorter than it is.
-  claim every i in 1..result.size { result[i - 1].to < result[i].from }
   claim every at, gap in result {
     every lower in result[..at] { lower.to < gap.from }
   }

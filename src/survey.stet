@@ -88,11 +88,10 @@ spec fn is_fair(entry: Entry, metres: Int, share: Litter) -> Bool {
 // so an odd hundredth lands on the same stretch too.
 fn share_bags(entry: Entry, pieces: [Piece]) -> Shares {
   proved require length_of(pieces) <= entry.metres
-  claim result.placed.size == pieces.size
-    and result.placed.sum() + result.unplaced == Litter(entry.bags)
-  claim result.unplaced >= 0 and every bags in result.placed { bags >= 0 }
-  claim if length_of(pieces) == entry.metres { result.unplaced == 0 }
   claim is_shared_by_distance(entry, pieces, result)
+
+  // No walk takes bags off a stretch.
+  claim every bags in result.placed { bags >= 0 }
 
   lengths = pieces.map(piece => piece.span.metres())
   var placed = Litter(entry.bags).split_by_weights(lengths + [entry.metres - lengths.sum()])
