@@ -110,14 +110,13 @@ pub spec fn is_plausible(network: Network, entry: Entry, today: time.Date) -> Bo
 // from, and `took_branch` says whether measuring went up a branch of a fork.
 data Start { point: Point, origin: LandmarkId, took_branch: Bool = false }
 
-spec fn Start.is_for(self, network: Network, entry: Entry) -> Bool {
-  is_past_fork = entry.offset is some(offset)
-    and offset.direction is :above
-    and any piece in below(network, @point, offset.metres) { is_fork_below(network, piece.stretch) }
-
-  network.find(entry.start) == @origin
-    and start_of(network, entry) == @point
-    and @took_branch == is_past_fork
+spec fn Start.is_right_about_forks(self, network: Network, offset: Offset?) -> Bool {
+  @took_branch
+    == (offset is some(measured)
+      and measured.direction is :above
+      and any piece in below(network, @point, measured.metres) {
+        is_fork_below(network, piece.stretch)
+      })
 }
 
 // Whether the landmark is at the point, or lies that way from it.
@@ -133,7 +132,7 @@ fn is_ahead(network: Network, from: Point, heading: Heading, landmark: LandmarkI
 // the way that was measured. Any other means that something in the entry is wrong. It may be the
 // start or the heading, so none of the walk can be trusted.
 fn Start.allows_via(self, network: Network, entry: Entry, landmark: LandmarkId) -> Bool {
-  proved require @is_for(network, entry)
+  proved require @is_right_about_forks(network, entry.offset)
   claim result == is_on_way(network, entry, @origin, @point, landmark)
 
   if is_ahead(network, @point, entry.heading, landmark) { return true }
@@ -165,12 +164,7 @@ fn measure_start(network: Network, origin: LandmarkId, offset: Offset, via: [Lan
       }
   }
 
-  claim if succeeds {
-    result.took_branch
-      == (offset.direction is :above and any piece in below(network, result.point, offset.metres) {
-        is_fork_below(network, piece.stretch)
-      })
-  }
+  claim if succeeds { result.is_right_about_forks(network, offset) }
 
   way = match offset.direction {
     :above => routes.upstream(network, Point { landmark: origin }, offset.metres, via)
