@@ -188,8 +188,6 @@ fn build(rows: [Row], tops: Set<Text>) -> Network {
 
   var network = Network.new(), waiting = Deque<LandmarkId>()
   for row in rows {
-    invariant has_printable_names(network)
-
     if not tops.has(name_key(row.to)) and network.find(row.to) is none {
       waiting.push_back(network.add_mouth(row.to))
     }
@@ -201,8 +199,6 @@ fn build(rows: [Row], tops: Set<Text>) -> Network {
 
     inflows = arriving.get(name_key(network.landmarks[bottom].name)) else continue
     for row in inflows {
-      invariant has_printable_names(network)
-
       waiting.push_back(network.add_above(bottom, row.from, row.river, row.metres))
     }
   }

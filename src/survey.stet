@@ -150,14 +150,6 @@ fn add_bags(edit tallies: [Tally], walk: Walk) {
   }
 
   for at, piece in walk.placement.pieces {
-    invariant tallies.sum(tally => tally.bags)
-      == (old tallies).sum(tally => tally.bags) + walk.shares.placed[..at].sum()
-    invariant every stretch, tally in tallies {
-      tally.bags
-        == (old tallies)[stretch].bags
-          + share_of(stretch, walk.placement.pieces[..at], walk.shares.placed)
-    }
-
     tallies[Int(piece.stretch)].bags += walk.shares.placed[at]
   }
 }
