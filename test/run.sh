@@ -14,13 +14,20 @@ code=0
 test "$code" = 1
 diff "$project/demo/report.txt" report
 
+# README.md shows the demo's files as they are.
+for file in river.csv walks.log report.txt; do
+  sed -n "/^$(head -n 1 "$project/demo/$file")\$/,/^\`\`\`/p" "$project/README.md" | sed '$d' |
+    diff "$project/demo/$file" -
+done
+
 # README.md's season. Its lists of bank, and the line that needs attention, are the whole log's.
 code=0
 "$PROGRAM" report "$project/demo/river.csv" "$project/demo/walks.log" --today 2027-01-09 \
   --since 2026-12-01 --top 3 > season || code=$?
 test "$code" = 1
-grep -A 13 '^Cleanups from' "$project/README.md" > shown
-head -n 14 season | diff shown -
+grep -A 4 '^Cleanups from' "$project/README.md" > shown
+head -n 5 season | diff shown -
+test "$(head -n 14 season)" = "$(head -n 14 "$project/src/end_to_end/reports/season.txt")"
 test "$(sed -n '/^Overdue/,$p' season)" = "$(sed -n '/^Overdue/,$p' report)"
 
 # README.md's way from a report to a logged visit.
